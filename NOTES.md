@@ -1,0 +1,15 @@
+# Notes
+
+## Open questions
+- **How recent is "recently heard"?** SPEC.md gives no age, so the table has no clock. A station stays until its room is needed, however quiet the band is.
+- **Should a dropped station still make a hash ambiguous?** Here it doesn't, since fixed memory can't remember everyone. If two stations share a hash and one is dropped, the hash resolves to the other.
+- **What should be recommended for a station that isn't remembered?** Here, to send the call sign in full, since there's no sign that anyone has heard it. That goes for the sender's own call sign too.
+- **Which hash, and which lengths?** SPEC.md names neither. The hash is this package's own, and the caller lists the lengths that its mode allows.
+
+## Rules that must always hold
+1. A hash that fits several remembered stations is never presented as one of them. I'm shown all of them, and nobody else.
+2. A remembered station is always found by its hash, at any length.
+3. The length that I'm told to send is the shortest allowed one that fits no other remembered station. If there's none, I'm told to send the call sign in full.
+4. A station in an active conversation is never dropped to make room.
+5. A call sign comes back as it was heard, and two different call signs are never taken for one.
+6. A table takes no more memory after it's made.
