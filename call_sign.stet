@@ -1,0 +1,88 @@
+// Call signs, packed into integers.
+//
+// A call sign is read as a number in base 37 whose digits run from 1 to 37. With no digit for zero,
+// there's no padding, and each number from 1 to max_packed is exactly one call sign.
+
+// Thirteen characters wouldn't fit in 64 bits.
+pub const max_characters = 12
+
+const alphabet = "0123456789ABCDEFGHIJKLMNOPQRSTUVWXYZ/"
+const radix = 37
+
+// This is twelve slashes.
+pub const max_packed = 6_765_811_783_780_036_260
+
+pub data CallSign { packed: u64 } where 1 <= packed <= max_packed
+
+pub type InvalidCallSign = empty | too_long | bad_character(Int)
+
+InvalidCallSign is Shown {
+  fn text(self) -> Text {
+    match self {
+      :empty => "the call sign is empty"
+      :too_long => "the call sign has more than {max_characters} characters"
+      :bad_character(at) => "byte {at} of the call sign isn't a letter, a digit or a slash"
+    }
+  }
+}
+
+// Reads a call sign such as "K1ABC" or "pj4/k1abc". Small letters count as capitals.
+pub fn CallSign.parse(text: [u8]) -> CallSign fails InvalidCallSign {
+  claim succeeds
+    == (1 <= text.size <= 12 and text.all(c => c.is_letter() or c.is_digit() or c == '/'))
+  claim if succeeds { spelling(result.packed) == text.map(c => c.upper_ascii()) }
+  claim never allocates
+
+  if text.is_empty() { fail :empty }
+  if text.size > max_characters { fail :too_long }
+
+  var packed: u64 = 0
+  for at, character in text {
+    invariant spelling(packed) == text[..at].map(c => c.upper_ascii())
+
+    digit = digit_of(character) else fail :bad_character(at)
+    packed = packed * radix + u64(digit)
+  }
+
+  CallSign { packed }
+}
+
+// Returns the call sign that packs to this number, or none if no call sign does.
+pub fn CallSign.from_packed(packed: u64) -> CallSign? {
+  if 1 <= packed <= max_packed { CallSign { packed } } else { none }
+}
+
+pub CallSign is Shown {
+  fn text(self) -> Text {
+    claim result.bytes == spelling(@packed)
+
+    var characters = List<u8>(), rest = @packed
+    while rest > 0 {
+      invariant spelling(rest) + characters == spelling(@packed)
+
+      characters.insert(0, alphabet[Int((rest - 1) % radix)])
+      rest = (rest - 1) / radix
+    }
+
+    characters.into_text() else panic("the alphabet is ASCII")
+  }
+}
+
+fn digit_of(character: u8) -> u8? {
+  match character {
+    '0'..='9' => character - '0' + 1
+    'A'..='Z' => character - 'A' + 11
+    'a'..='z' => character - 'a' + 11
+    '/' => 37
+    else => none
+  }
+}
+
+// The characters that a packed number stands for.
+pub spec fn spelling(packed: Int) -> [u8] {
+  if packed <= 0 {
+    []
+  } else {
+    spelling((packed - 1) / radix) + [alphabet[(packed - 1) % radix]]
+  }
+}
