@@ -1,0 +1,27 @@
+import ./call_sign { CallSign }
+
+// Finds call signs whose hashes start with the given bits, so that a test can make them collide.
+pub fn calls_starting_with(length: Int, value: u64, count: Int) -> List<CallSign> {
+  inverse_multiplier: u64 = 0xf1de_83e1_9937_733d
+  var calls = List<CallSign>(), hash = value << (64 - length)
+  while calls.size < count {
+    if CallSign.from_packed((hash +% 1) *% inverse_multiplier) is some(call) { calls.push(call) }
+    hash += 1 << max(54 - length, 0)
+  }
+
+  calls
+}
+
+pub type Pick = Int where 0 <= it < 24
+
+// A few call signs for generated steps to pick from. They crowd both ends of the array, and pairs
+// of them share anything from no bits to nearly all.
+pub fn crowded_calls() -> List<CallSign> {
+  var calls = ["K1ABC", "W9XYZ", "G4ABC", "JA1XYZ", "VK2/DL1AB", "ZS6A"].map(t => CallSign.parse(t))
+  calls.append(calls_starting_with(54, 0, 3))
+  calls.append(calls_starting_with(54, (1 << 54) - 1, 3))
+  calls.append(calls_starting_with(1, 1, 4))
+  calls.append(calls_starting_with(4, 7, 4))
+  calls.append(calls_starting_with(12, 2047, 4))
+  calls
+}

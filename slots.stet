@@ -1,0 +1,77 @@
+// The one array that answers lookups at every hash length.
+//
+// The top bits of a call sign's hash choose its home slot. If that's taken, it goes a little later,
+// and the whole array is kept in order of hash. So the call signs that share a short hash are side
+// by side, starting at that hash's first home.
+//
+// The array doesn't wrap around. It has a tail after the last home instead, which is long enough
+// for every station to have that home and still leave the last slot vacant. That slot ends any
+// scan.
+
+import ./call_sign { CallSign }
+import ./short_hash { full_hash }
+
+// Each station has a number of 32 bits, and one number is kept for bookkeeping.
+pub type Capacity = Int where 1 <= it < 1 << 32
+
+// A number that the owner keeps with a call sign.
+pub type StationId = u32
+
+const vacant: u64 = 0
+
+// The ids are apart from the call signs, so that a lookup doesn't have to load them.
+pub type Slots { calls: List<u64>, ids: List<StationId>, home_shift: HomeShift }
+  where ids.size == calls.size
+
+type HomeShift = Int where 31 <= it <= 63
+
+// The owner must never put in more call signs than the capacity.
+pub fn Slots.new(capacity: Capacity) -> Slots {
+  // With at least two homes for each station, few are more than a slot from home.
+  home_bits = u64(2 * capacity - 1).bit_width()
+  size = (1 << home_bits) + capacity
+  Slots {
+    calls: List.filled(size, vacant),
+    ids: List.filled(size, StationId(0)),
+    home_shift: 64 - home_bits,
+  }
+}
+
+fn Slots.home(self, hash: u64) -> Int { Int(hash >> @home_shift) }
+
+// Returns the slot where a call sign is, or where it belongs.
+fn Slots.position(self, call: CallSign) -> Int {
+  hash = full_hash(call.packed)
+  var at = @home(hash)
+  while full_hash(@calls[at]) < hash { at += 1 }
+  at
+}
+
+pub fn Slots.id_of(self, call: CallSign) -> StationId? {
+  at = @position(call)
+  if @calls[at] == call.packed { @ids[at] } else { none }
+}
+
+// Adds a call sign that isn't here yet, and moves those after it along, up to the next vacant slot.
+pub fn Slots.insert(edit self, call: CallSign, id: StationId) {
+  var at = @position(call), moving_call = call.packed, moving_id = id
+  while moving_call != vacant {
+    moving_call = replace(edit @calls[at], moving_call)
+    moving_id = replace(edit @ids[at], moving_id)
+    at += 1
+  }
+}
+
+// Removes a call sign that's here, and closes the gap with those after it that are away from home.
+pub fn Slots.remove(edit self, call: CallSign) {
+  var at = @position(call)
+  if @calls[at] != call.packed { panic("the call sign to remove is in the array") }
+
+  while @calls[at + 1] != vacant and @home(full_hash(@calls[at + 1])) <= at {
+    @calls[at] = @calls[at + 1]
+    @ids[at] = @ids[at + 1]
+    at += 1
+  }
+
+  @calls[at] = vacant
+}

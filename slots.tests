@@ -1,0 +1,50 @@
+import ./helpers { Pick, calls_starting_with, crowded_calls }
+
+// What the scans rely on.
+fn Slots.expect_sound(self) {
+  hashes = @calls.filter(packed => packed != vacant).map(packed => full_hash(packed))
+  expect hashes.is_sorted() and Set.of(hashes).size == hashes.size
+  expect @calls.last() == vacant
+  for at, packed in @calls {
+    if packed == vacant { continue }
+    home = @home(full_hash(packed))
+    expect home <= at and not @calls[home..at].has(vacant)
+  }
+}
+
+type SmallCapacity = Int where 1 <= it <= 24
+
+test "the array agrees with a Map, and stays in order" (
+  capacity: SmallCapacity,
+  picks: List<Pick>,
+) {
+  calls = crowded_calls()
+  var slots = Slots(capacity), model = Map<CallSign, StationId>()
+  for step, pick in picks {
+    call = calls[pick]
+    if model.swap_remove(call) is not none {
+      slots.remove(call)
+    } else if model.size < capacity {
+      slots.insert(call, u32(step))
+      model[call] = u32(step)
+    }
+
+    slots.expect_sound()
+    for other in calls { expect slots.id_of(other) == model.get(other) }
+  }
+}
+
+test "every station can have the first home, or the last" {
+  capacity = each(1, 2, 3, 64, 65)
+  calls = calls_starting_with(20, each(0, (1 << 20) - 1), capacity)
+  var slots = Slots(capacity)
+  for id, call in reverse calls { slots.insert(call, u32(id)) }
+  slots.expect_sound()
+
+  for id, call in calls {
+    expect slots.id_of(call) == u32(id)
+    slots.remove(call)
+  }
+
+  expect slots.calls.all(packed => packed == vacant)
+}
