@@ -4,9 +4,52 @@
 pub module
 
 import ./call_sign
+import ./roster { Roster }
 import ./short_hash
+import ./slots { Slots }
 
 pub type CallSign = call_sign.CallSign
 pub type InvalidCallSign = call_sign.InvalidCallSign
 pub type HashLength = short_hash.HashLength
 pub type ShortHash = short_hash.ShortHash
+pub type Capacity = slots.Capacity
+
+// The stations that were heard most recently. It takes all of its memory when it's made.
+pub type Table { slots: Slots, roster: Roster }
+
+pub fn Table.new(capacity: Capacity) -> Table {
+  Table { slots: Slots(capacity), roster: Roster(capacity) }
+}
+
+// The most stations that the table can remember.
+pub fn Table.capacity(self) -> Int { @roster.capacity() }
+
+// The number of stations that it remembers now.
+pub fn Table.size(self) -> Int { @roster.size }
+
+pub fn Table.remembers(self, call: CallSign) -> Bool {
+  claim never allocates
+
+  @slots.id_of(call) is not none
+}
+
+// Remembers a call sign that was heard in full. If a new one needs room, this drops the station
+// that has gone unheard for longest, and returns it.
+pub fn Table.hear(edit self, call: CallSign) -> CallSign? {
+  claim never allocates
+
+  if @slots.id_of(call) is some(id) {
+    @roster.mark_heard(id)
+    return none
+  }
+
+  if @size() < @capacity() {
+    @slots.insert(call, @roster.add(call))
+    return none
+  }
+
+  (id, dropped) = @roster.replace_oldest(call)
+  @slots.remove(dropped)
+  @slots.insert(call, id)
+  dropped
+}
