@@ -13,6 +13,10 @@ pub type InvalidCallSign = call_sign.InvalidCallSign
 pub type HashLength = short_hash.HashLength
 pub type ShortHash = short_hash.ShortHash
 pub type Capacity = slots.Capacity
+pub type Candidates = slots.Candidates
+
+// What a short hash stands for. An ambiguous one has at least two candidates.
+pub type Resolution = unknown | station(CallSign) | ambiguous(Candidates)
 
 // The stations that were heard most recently. It takes all of its memory when it's made.
 pub type Table { slots: Slots, roster: Roster }
@@ -52,4 +56,14 @@ pub fn Table.hear(edit self, call: CallSign) -> CallSign? {
   @slots.remove(dropped)
   @slots.insert(call, id)
   dropped
+}
+
+// Finds the remembered stations that fit a hash of any length. This doesn't count as hearing them.
+pub fn Table.resolve(self, hash: ShortHash) -> Resolution {
+  claim never allocates
+
+  candidates = @slots.candidates(hash)
+  var rest = copy candidates
+  first = rest.next() else return :unknown
+  if rest.next() is none { :station(first) } else { :ambiguous(candidates) }
 }

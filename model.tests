@@ -10,3 +10,14 @@ pub fn Model.hear(edit self, call: CallSign) -> CallSign? {
   @stations.push(call)
   if @stations.size > @capacity { @stations.remove(0) } else { none }
 }
+
+// The top bits of (packed * multiplier - 1) modulo 2^64, as README.md defines the hash.
+pub fn hash_value(call: CallSign, length: Int) -> u64 {
+  modulus = i128(1) << 64
+  full = (i128(call.packed) * 0x9e37_79b9_7f4a_7c15 - 1) % modulus
+  u64(full / (modulus >> length))
+}
+
+pub fn Model.matches(self, length: Int, value: u64) -> List<CallSign> {
+  @stations.filter(station => hash_value(station, length) == value)
+}

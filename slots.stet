@@ -9,7 +9,7 @@
 // scan.
 
 import ./call_sign { CallSign }
-import ./short_hash { full_hash }
+import ./short_hash { ShortHash, full_hash }
 
 // Each station has a number of 32 bits, and one number is kept for bookkeeping.
 pub type Capacity = Int where 1 <= it < 1 << 32
@@ -39,22 +39,21 @@ pub fn Slots.new(capacity: Capacity) -> Slots {
 
 fn Slots.home(self, hash: u64) -> Int { Int(hash >> @home_shift) }
 
-// Returns the slot where a call sign is, or where it belongs.
-fn Slots.position(self, call: CallSign) -> Int {
-  hash = full_hash(call.packed)
+// Returns the slot where the call sign with this hash is, or where it belongs.
+fn Slots.position(self, hash: u64) -> Int {
   var at = @home(hash)
   while full_hash(@calls[at]) < hash { at += 1 }
   at
 }
 
 pub fn Slots.id_of(self, call: CallSign) -> StationId? {
-  at = @position(call)
+  at = @position(full_hash(call.packed))
   if @calls[at] == call.packed { @ids[at] } else { none }
 }
 
 // Adds a call sign that isn't here yet, and moves those after it along, up to the next vacant slot.
 pub fn Slots.insert(edit self, call: CallSign, id: StationId) {
-  var at = @position(call), moving_call = call.packed, moving_id = id
+  var at = @position(full_hash(call.packed)), moving_call = call.packed, moving_id = id
   while moving_call != vacant {
     moving_call = replace(edit @calls[at], moving_call)
     moving_id = replace(edit @ids[at], moving_id)
@@ -64,7 +63,7 @@ pub fn Slots.insert(edit self, call: CallSign, id: StationId) {
 
 // Removes a call sign that's here, and closes the gap with those after it that are away from home.
 pub fn Slots.remove(edit self, call: CallSign) {
-  var at = @position(call)
+  var at = @position(full_hash(call.packed))
   if @calls[at] != call.packed { panic("the call sign to remove is in the array") }
 
   while @calls[at + 1] != vacant and @home(full_hash(@calls[at + 1])) <= at {
@@ -74,4 +73,27 @@ pub fn Slots.remove(edit self, call: CallSign) {
   }
 
   @calls[at] = vacant
+}
+
+// The call signs that fit a short hash, in order of their full hashes. They're read from the array
+// one at a time, so there can be any number of them.
+pub type Candidates { calls: [u64], at: Int, last_home: Int, high: u64 }
+
+pub fn Slots.candidates(self, hash: ShortHash) -> Candidates {
+  (low, high) = hash.bounds()
+  Candidates { calls: @calls, at: @position(low), last_home: @home(high), high }
+}
+
+pub Candidates is Iterator {
+  fn next(edit self) -> CallSign? {
+    claim never allocates
+
+    // A hash with few bits has several homes, and any of them may be vacant.
+    while @at < @last_home and @calls[@at] == vacant { @at += 1 }
+
+    packed = @calls[@at]
+    if packed == vacant or full_hash(packed) > @high { return none }
+    @at += 1
+    CallSign { packed }
+  }
 }
