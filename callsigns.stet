@@ -4,6 +4,7 @@
 pub module
 
 import ./call_sign
+import ./hash_lengths { HashLengths }
 import ./roster { Roster }
 import ./short_hash
 import ./slots { Slots }
@@ -18,11 +19,18 @@ pub type Candidates = slots.Candidates
 // What a short hash stands for. An ambiguous one has at least two candidates.
 pub type Resolution = unknown | station(CallSign) | ambiguous(Candidates)
 
-// The stations that were heard most recently. It takes all of its memory when it's made.
-pub type Table { slots: Slots, roster: Roster }
+// What to send in place of a call sign, or else why it has to go in full.
+pub type Recommendation = hash(ShortHash) | in_full(InFullReason)
+pub type InFullReason = not_remembered | ambiguous_at_every_length
 
-pub fn Table.new(capacity: Capacity) -> Table {
-  Table { slots: Slots(capacity), roster: Roster(capacity) }
+// The stations that were heard most recently. It takes all of its memory when it's made.
+pub type Table { slots: Slots, roster: Roster, lengths: HashLengths }
+
+// The lengths are those that the mode can send, in any order.
+pub fn Table.new(capacity: Capacity, lengths: [HashLength]) -> Table {
+  require not lengths.is_empty()
+
+  Table { slots: Slots(capacity), roster: Roster(capacity), lengths: HashLengths.of(lengths) }
 }
 
 // The most stations that the table can remember.
@@ -66,4 +74,14 @@ pub fn Table.resolve(self, hash: ShortHash) -> Resolution {
   var rest = copy candidates
   first = rest.next() else return :unknown
   if rest.next() is none { :station(first) } else { :ambiguous(candidates) }
+}
+
+// Gives the shortest allowed hash of a call sign that fits no other remembered station. Ask before
+// each message, since a station that's heard later may need a longer one.
+pub fn Table.recommend(self, call: CallSign) -> Recommendation {
+  claim never allocates
+
+  shared = @slots.most_shared_bits(call, @lengths.shortest()) else return :in_full(:not_remembered)
+  length = @lengths.shortest_over(shared) else return :in_full(:ambiguous_at_every_length)
+  :hash(ShortHash.of(call, length))
 }

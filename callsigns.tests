@@ -1,10 +1,12 @@
 import ./helpers { Pick, calls_starting_with, crowded_calls }
 import ./model { Model, hash_value }
 
+const usual_lengths: List<HashLength> = [10, 12, 22]
+
 fn call(text: Str) -> CallSign { CallSign.parse(text) }
 
 test "the station that has gone unheard for longest makes room" {
-  var table = Table(2)
+  var table = Table(2, usual_lengths)
   for text in ["K1ABC", "W9XYZ", "k1abc"] { expect table.hear(call(text)) is none }
   expect table.size() == 2 and table.capacity() == 2
 
@@ -16,7 +18,7 @@ test "the station that has gone unheard for longest makes room" {
 test "a hash gives one station, the competing ones, or none" {
   // These two have the same first 10 bits, and differ in the next two.
   (first, second) = (call("K1ABC"), call("G4AHA"))
-  var table = Table(10)
+  var table = Table(10, usual_lengths)
   expect table.resolve(ShortHash.of(first, 10)) is :unknown
 
   _ = table.hear(first)
@@ -32,9 +34,57 @@ test "a hash gives one station, the competing ones, or none" {
 test "every candidate is given, even if that's the whole table" {
   value = each(u64(0), 500, 1023)
   calls = calls_starting_with(10, value, 300)
-  var table = Table(300)
+  var table = Table(300, usual_lengths)
   for station in reverse calls { _ = table.hear(station) }
   expect table.resolve(ShortHash { length: 10, value }) is :ambiguous(all) and all.list() == calls
+}
+
+test "the recommended hash grows as rivals are heard, and shrinks when they're dropped" {
+  mine = call("K1ABC")
+  var table = Table(3, [22, 10, 12, 10])
+  expect table.recommend(mine) == :in_full(:not_remembered)
+
+  // The rivals share 10 and 12 bits with K1ABC, and the last two push them out.
+  for (text, length) in [("K1ABC", 10), ("G4AHA", 12), ("G4EZN", 22), ("W9XYZ", 22), ("ZS6A", 10)] {
+    _ = table.hear(mine)
+    _ = table.hear(call(text))
+    expect table.recommend(mine) == :hash(ShortHash.of(mine, length))
+  }
+}
+
+test "a call sign goes in full if no allowed length tells it from another" {
+  twins = calls_starting_with(54, 0, 3)[1..]
+  expect hash_value(twins[0], 63) == hash_value(twins[1], 63)
+
+  var short = Table(2, [10, 63]), long = Table(2, [10, 64])
+  for twin in twins { _ = (short.hear(twin), long.hear(twin)) }
+  for twin in twins {
+    expect short.recommend(twin) == :in_full(:ambiguous_at_every_length)
+    expect long.recommend(twin) == :hash(ShortHash.of(twin, 64))
+  }
+}
+
+test "a rival is noticed across a long run of vacant slots" {
+  calls = calls_starting_with(2, 0, 1) + calls_starting_with(2, 1, 1)
+  var table = Table(1000, [1, 2])
+  for station in calls { _ = table.hear(station) }
+  for station in calls {
+    expect table.recommend(station) == :hash(ShortHash.of(station, 2))
+  }
+
+  expect table.resolve(ShortHash { length: 1, value: 0 }) is :ambiguous(all) and all.list() == calls
+}
+
+fn expect_same_recommendation(table: Table, model: Model, station: CallSign) {
+  expected: Recommendation = if not model.stations.has(station) {
+    :in_full(:not_remembered)
+  } else if model.shortest_unique_length(station) is some(length) {
+    :hash(ShortHash { length, value: hash_value(station, length) })
+  } else {
+    :in_full(:ambiguous_at_every_length)
+  }
+
+  expect table.recommend(station) == expected
 }
 
 fn expect_same_matches(table: Table, model: Model, length: HashLength, value: u64) {
@@ -47,10 +97,16 @@ fn expect_same_matches(table: Table, model: Model, length: HashLength, value: u6
 }
 
 type SmallCapacity = Int where 1 <= it <= 20
+type SomeLengths = List<HashLength> where not it.is_empty()
 
-test "the table agrees with a plain list" (capacity: SmallCapacity, picks: List<Pick>) {
+test "the table agrees with a plain list" (
+  capacity: SmallCapacity,
+  lengths: SomeLengths,
+  picks: List<Pick>,
+) {
   calls = crowded_calls()
-  var table = Table(capacity), model = Model { capacity }
+  var table = Table(capacity, lengths)
+  var model = Model { capacity, lengths: lengths.map(n => Int(n)) }
   for pick in picks {
     expect table.hear(calls[pick]) == model.hear(calls[pick])
     expect table.size() == model.stations.size
@@ -58,6 +114,7 @@ test "the table agrees with a plain list" (capacity: SmallCapacity, picks: List<
   }
 
   for other in calls {
+    expect_same_recommendation(table, model, other)
     for length in 1..=64 {
       expect_same_matches(table, model, length, hash_value(other, length))
     }

@@ -3,7 +3,7 @@
 import ./call_sign { CallSign }
 
 // The stations are in the order that they were last heard, with the oldest first.
-pub data Model { capacity: Int, stations: List<CallSign> = [] }
+pub data Model { capacity: Int, lengths: List<Int>, stations: List<CallSign> = [] }
 
 pub fn Model.hear(edit self, call: CallSign) -> CallSign? {
   @stations.retain(station => station != call)
@@ -20,4 +20,8 @@ pub fn hash_value(call: CallSign, length: Int) -> u64 {
 
 pub fn Model.matches(self, length: Int, value: u64) -> List<CallSign> {
   @stations.filter(station => hash_value(station, length) == value)
+}
+
+pub fn Model.shortest_unique_length(self, call: CallSign) -> Int? {
+  @lengths.filter(length => @matches(length, hash_value(call, length)) == [call]).min()
 }

@@ -9,7 +9,7 @@
 // scan.
 
 import ./call_sign { CallSign }
-import ./short_hash { ShortHash, full_hash }
+import ./short_hash { HashLength, ShortHash, full_hash }
 
 // Each station has a number of 32 bits, and one number is kept for bookkeeping.
 pub type Capacity = Int where 1 <= it < 1 << 32
@@ -73,6 +73,27 @@ pub fn Slots.remove(edit self, call: CallSign) {
   }
 
   @calls[at] = vacant
+}
+
+// Returns the most leading bits that a call sign's hash shares with another one's, or none if the
+// call sign isn't here. Any number below `shortest` may be given as 0, which keeps the scan short.
+pub fn Slots.most_shared_bits(self, call: CallSign, shortest: HashLength) -> Int? {
+  hash = full_hash(call.packed)
+  at = @position(hash)
+  if @calls[at] != call.packed { return none }
+
+  // The array is in order, so no hash is more alike than the nearest one on either side.
+  (low, high) = ShortHash.of(call, shortest).bounds()
+  var before = at - 1, after = at + 1
+  while before > @home(low) and @calls[before] == vacant { before -= 1 }
+  while after < @home(high) and @calls[after] == vacant { after += 1 }
+
+  shared_before = if before < 0 { 0 } else { shared_bits(hash, @calls[before]) }
+  max(shared_before, shared_bits(hash, @calls[after]))
+}
+
+fn shared_bits(hash: u64, neighbor: u64) -> Int {
+  if neighbor == vacant { 0 } else { (hash ^ full_hash(neighbor)).leading_zeros() }
 }
 
 // The call signs that fit a short hash, in order of their full hashes. They're read from the array
