@@ -4,6 +4,7 @@
 - **How recent is "recently heard"?** SPEC.md gives no age, so the table has no clock. A station stays until its room is needed, however quiet the band is.
 - **Should a dropped station still make a hash ambiguous?** Here it doesn't, since fixed memory can't remember everyone. If two stations share a hash and one is dropped, the hash resolves to the other.
 - **What should be recommended for a station that isn't remembered?** Here, to send the call sign in full, since there's no sign that anyone has heard it. That goes for the sender's own call sign too.
+- **When is a conversation active?** Here, from the caller's `begin_conversation` to its `end_conversation`, with no timeout. If every station is in one, a newcomer is refused.
 - **Which hash, and which lengths?** SPEC.md names neither. The hash is this package's own, and the caller lists the lengths that its mode allows.
 
 ## Rules that must always hold

@@ -7,7 +7,7 @@ import ./call_sign
 import ./hash_lengths { HashLengths }
 import ./roster { Roster }
 import ./short_hash
-import ./slots { Slots }
+import ./slots { Slots, StationId }
 
 pub type CallSign = call_sign.CallSign
 pub type InvalidCallSign = call_sign.InvalidCallSign
@@ -22,6 +22,21 @@ pub type Resolution = unknown | station(CallSign) | ambiguous(Candidates)
 // What to send in place of a call sign, or else why it has to go in full.
 pub type Recommendation = hash(ShortHash) | in_full(InFullReason)
 pub type InFullReason = not_remembered | ambiguous_at_every_length
+
+// A new station wasn't remembered, and nothing changed.
+pub data Full {}
+
+Full is Shown {
+  fn text(self) -> Text {
+    "the table is full, and every station in it is in a conversation"
+  }
+}
+
+pub data NotInConversation { call: CallSign }
+
+NotInConversation is Shown {
+  fn text(self) -> Text { "{@call} isn't in a conversation" }
+}
 
 // The stations that were heard most recently. It takes all of its memory when it's made.
 pub type Table { slots: Slots, roster: Roster, lengths: HashLengths }
@@ -45,25 +60,58 @@ pub fn Table.remembers(self, call: CallSign) -> Bool {
   @slots.id_of(call) is not none
 }
 
-// Remembers a call sign that was heard in full. If a new one needs room, this drops the station
-// that has gone unheard for longest, and returns it.
-pub fn Table.hear(edit self, call: CallSign) -> CallSign? {
+// The number of conversations that a station is in.
+pub fn Table.conversations(self, call: CallSign) -> Int {
   claim never allocates
 
-  if @slots.id_of(call) is some(id) {
-    @roster.mark_heard(id)
-    return none
+  id = @slots.id_of(call) else return 0
+  @roster.conversations(id)
+}
+
+// Remembers a call sign that was heard in full. If a new one needs room, this drops and returns the
+// station that has gone unheard for longest, of those that aren't in a conversation.
+pub fn Table.hear(edit self, call: CallSign) -> CallSign? fails Full {
+  claim never allocates
+
+  @remember(call).dropped
+}
+
+// Hears a station, and keeps it until the conversation ends. It may be in several at once.
+pub fn Table.begin_conversation(edit self, call: CallSign) -> CallSign? fails Full {
+  claim never allocates
+
+  Remembered { id, dropped } = @remember(call)
+  @roster.begin_conversation(id)
+  dropped
+}
+
+// Ends one of a station's conversations. After its last, it counts as just heard.
+pub fn Table.end_conversation(edit self, call: CallSign) fails NotInConversation {
+  claim never allocates
+
+  id = @slots.id_of(call) else fail NotInConversation { call }
+  if @roster.conversations(id) == 0 { fail NotInConversation { call } }
+  @roster.end_conversation(id)
+}
+
+type Remembered { id: StationId, dropped: CallSign? = none }
+
+fn Table.remember(edit self, call: CallSign) -> Remembered {
+  if @slots.id_of(call) is some(known) {
+    @roster.mark_heard(known)
+    return Remembered { id: known }
   }
 
   if @size() < @capacity() {
-    @slots.insert(call, @roster.add(call))
-    return none
+    added = @roster.add(call)
+    @slots.insert(call, added)
+    return Remembered { id: added }
   }
 
-  (id, dropped) = @roster.replace_oldest(call)
+  (id, dropped) = @roster.replace_oldest(call) else fail Full {}
   @slots.remove(dropped)
   @slots.insert(call, id)
-  dropped
+  Remembered { id, dropped }
 }
 
 // Finds the remembered stations that fit a hash of any length. This doesn't count as hearing them.

@@ -1,3 +1,4 @@
+import random
 import ./helpers { Pick, calls_starting_with, crowded_calls }
 import ./model { Model, hash_value }
 
@@ -75,6 +76,35 @@ test "a rival is noticed across a long run of vacant slots" {
   expect table.resolve(ShortHash { length: 1, value: 0 }) is :ambiguous(all) and all.list() == calls
 }
 
+test "a station is kept until its last conversation ends" {
+  friend = call("K1ABC")
+  var table = Table(2, usual_lengths)
+  for _ in 0..2 { _ = table.begin_conversation(friend) }
+  table.end_conversation(friend)
+  for n in 0..100 { expect table.hear(call("W{n}XYZ")) != friend }
+
+  // It now counts as just heard, so the other station goes first.
+  table.end_conversation(friend)
+  expect table.hear(call("G4ABC")) == call("W99XYZ")
+  expect table.hear(call("ZS6A")) == friend
+}
+
+test "a newcomer is refused if every station is in a conversation" {
+  var table = Table(1, usual_lengths)
+  _ = table.begin_conversation(call("K1ABC"))
+  expect table.hear(call("W9XYZ")) fails Full {}
+  expect table.begin_conversation(call("W9XYZ")) fails Full {}
+  expect table.hear(call("K1ABC")) is none
+  expect table.conversations(call("K1ABC")) == 1 and not table.remembers(call("W9XYZ"))
+}
+
+test "a conversation that never began can't be ended" {
+  station = call(each("K1ABC", "W9XYZ"))
+  var table = Table(2, usual_lengths)
+  _ = table.hear(call("K1ABC"))
+  expect table.end_conversation(station) fails NotInConversation { .. }
+}
+
 fn expect_same_recommendation(table: Table, model: Model, station: CallSign) {
   expected: Recommendation = if not model.stations.has(station) {
     :in_full(:not_remembered)
@@ -96,27 +126,76 @@ fn expect_same_matches(table: Table, model: Model, length: HashLength, value: u6
   }
 }
 
+type Step = hear(Pick) | begin(Pick) | end(Pick)
+
+fn take_step(edit table: Table, edit model: Model, calls: [CallSign], step: Step) {
+  match step {
+    :hear(pick) => if model.has_room_for(calls[pick]) {
+      expect table.hear(calls[pick]) == model.hear(calls[pick])
+    } else {
+      expect table.hear(calls[pick]) fails Full {}
+    }
+    :begin(pick) => if model.has_room_for(calls[pick]) {
+      expect table.begin_conversation(calls[pick]) == model.begin_conversation(calls[pick])
+    } else {
+      expect table.begin_conversation(calls[pick]) fails Full {}
+    }
+    :end(pick) => if model.end_conversation(calls[pick]) {
+      table.end_conversation(calls[pick])
+    } else {
+      expect table.end_conversation(calls[pick]) fails NotInConversation { .. }
+    }
+  }
+
+  expect table.size() == model.stations.size
+  expect model.talking.all(station => table.remembers(station))
+  for station in calls {
+    expect table.remembers(station) == model.stations.has(station)
+    expect table.conversations(station) == model.talking.count(other => other == station)
+  }
+}
+
 type SmallCapacity = Int where 1 <= it <= 20
 type SomeLengths = List<HashLength> where not it.is_empty()
 
 test "the table agrees with a plain list" (
   capacity: SmallCapacity,
   lengths: SomeLengths,
-  picks: List<Pick>,
+  steps: List<Step>,
 ) {
   calls = crowded_calls()
   var table = Table(capacity, lengths)
   var model = Model { capacity, lengths: lengths.map(n => Int(n)) }
-  for pick in picks {
-    expect table.hear(calls[pick]) == model.hear(calls[pick])
-    expect table.size() == model.stations.size
-    for other in calls { expect table.remembers(other) == model.stations.has(other) }
-  }
+  for step in steps { take_step(edit table, edit model, calls, step) }
 
-  for other in calls {
-    expect_same_recommendation(table, model, other)
+  for station in calls {
+    expect_same_recommendation(table, model, station)
     for length in 1..=64 {
-      expect_same_matches(table, model, length, hash_value(other, length))
+      expect_same_matches(table, model, length, hash_value(station, length))
     }
+  }
+}
+
+// Generated lists are too short to turn a table over many times.
+test "the table still agrees after a long run" {
+  capacity = each(1, 2, 3, 8, 9, 20)
+  calls = crowded_calls()
+  var table = Table(capacity, [1, 3, 10, 13, 22])
+  var model = Model { capacity, lengths: [1, 3, 10, 13, 22] }
+  var rng = random.new(u64(capacity))
+  for _ in 0..2000 {
+    pick = rng.below(calls.size)
+    step: Step = match rng.below(10) {
+      0 => :begin(pick)
+      1..=4 => :end(pick)
+      else => :hear(pick)
+    }
+
+    take_step(edit table, edit model, calls, step)
+    station = calls[rng.below(calls.size)]
+    length = 1 + rng.below(24)
+    expect_same_recommendation(table, model, station)
+    expect_same_matches(table, model, length, hash_value(station, length))
+    expect_same_matches(table, model, length, u64(rng.below(1 << length)))
   }
 }

@@ -2,13 +2,35 @@
 
 import ./call_sign { CallSign }
 
-// The stations are in the order that they were last heard, with the oldest first.
-pub data Model { capacity: Int, lengths: List<Int>, stations: List<CallSign> = [] }
+pub data Model {
+  capacity: Int,
+  lengths: List<Int>,
+  stations: List<CallSign> = [],  // In the order that they were last heard, oldest first.
+  talking: List<CallSign> = [],   // Once for each conversation.
+}
+
+pub fn Model.has_room_for(self, call: CallSign) -> Bool {
+  @stations.has(call) or Set.of(@talking).size < @capacity
+}
 
 pub fn Model.hear(edit self, call: CallSign) -> CallSign? {
   @stations.retain(station => station != call)
   @stations.push(call)
-  if @stations.size > @capacity { @stations.remove(0) } else { none }
+  if @stations.size <= @capacity { return none }
+  @stations.remove(try @stations.find_where(station => not @talking.has(station)))
+}
+
+pub fn Model.begin_conversation(edit self, call: CallSign) -> CallSign? {
+  dropped = @hear(call)
+  @talking.push(call)
+  dropped
+}
+
+// Returns false if there was no such conversation.
+pub fn Model.end_conversation(edit self, call: CallSign) -> Bool {
+  _ = @talking.remove(@talking.find(call) else return false)
+  _ = @hear(call)
+  true
 }
 
 // The top bits of (packed * multiplier - 1) modulo 2^64, as README.md defines the hash.

@@ -2,11 +2,12 @@
 //
 // Each station has an entry that never moves. The entries are linked in a ring, in the order that
 // they were last heard, so that hearing a station and finding the oldest both take constant time.
+// A station in a conversation is taken out of the ring, so the search for room never meets it.
 
 import ./call_sign { CallSign }
 import ./slots { Capacity, StationId }
 
-type Entry { packed: u64, older: StationId, newer: StationId }
+type Entry { packed: u64, conversations: Size, older: StationId, newer: StationId }
 
 // This entry is no station. It closes the ring, coming after the newest and before the oldest.
 const anchor: StationId = 0
@@ -15,7 +16,7 @@ const anchor: StationId = 0
 pub type Roster { entries: List<Entry>, pub readonly size: Size } where size < entries.size
 
 pub fn Roster.new(capacity: Capacity) -> Roster {
-  unused = Entry { packed: 0, older: anchor, newer: anchor }
+  unused = Entry { packed: 0, conversations: 0, older: anchor, newer: anchor }
   Roster { entries: List.filled(capacity + 1, unused), size: 0 }
 }
 
@@ -30,17 +31,33 @@ pub fn Roster.add(edit self, call: CallSign) -> StationId {
   id
 }
 
-// Gives the oldest station's entry to a new one. Returns its id, and the station that had it.
-pub fn Roster.replace_oldest(edit self, call: CallSign) -> (StationId, CallSign) {
+// Gives the oldest station's entry to a new one. Returns its id, and the station that had it, or
+// none if every station is in a conversation.
+pub fn Roster.replace_oldest(edit self, call: CallSign) -> (StationId, CallSign)? {
   id = @entries[anchor].newer
+  if id == anchor { return none }
   dropped = CallSign { packed: replace(edit @entries[id].packed, call.packed) }
   @mark_heard(id)
   (id, dropped)
 }
 
 pub fn Roster.mark_heard(edit self, id: StationId) {
+  if @conversations(id) > 0 { return }
   @unlink(id)
   @link_as_newest(id)
+}
+
+pub fn Roster.conversations(self, id: StationId) -> Size { @entries[id].conversations }
+
+pub fn Roster.begin_conversation(edit self, id: StationId) {
+  if @conversations(id) == 0 { @unlink(id) }
+  @entries[id].conversations += 1
+}
+
+// The station has to be in a conversation.
+pub fn Roster.end_conversation(edit self, id: StationId) {
+  @entries[id].conversations -= 1
+  if @conversations(id) == 0 { @link_as_newest(id) }
 }
 
 fn Roster.unlink(edit self, id: StationId) {
