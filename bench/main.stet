@@ -1,0 +1,51 @@
+// Times each of the table's calls, on a table that's full.
+import callsigns { CallSign, ShortHash, Table }
+import random
+
+const calls_per_case = 2_000_000
+
+// Distinct call signs of the usual shape, such as "DL4ABC".
+fn station(n: Int) -> CallSign {
+  letters = "ABCDEFGHIJKLMNOPQRSTUVWXYZ"
+  (prefix, digit, suffix) = (n % 676, n / 676 % 10, n / 6760)
+  CallSign.parse([
+    letters[prefix / 26],
+    letters[prefix % 26],
+    "0123456789"[digit],
+    letters[suffix / 676],
+    letters[suffix / 26 % 26],
+    letters[suffix % 26],
+  ])
+}
+
+// The count is printed so that the compiler can't drop the work.
+fn time<E>(name: Str, calls: [CallSign], action: fn(CallSign) -> Bool fails E) fails E {
+  start = Clock.monotonic()
+  var count = 0
+  for call in calls { count += Int(action(call)) }
+  nanoseconds = (Clock.monotonic() - start).float_seconds() * 1e9 / F64(calls.size)
+  Console.print("  {name.pad_end(20)}{nanoseconds.to_fixed(1).pad_start(7)} ns  ({count} true)")
+}
+
+fn main() {
+  var rng = random.new(1)
+  for capacity in [1000, 100_000, 3_000_000] {
+    Console.print("{capacity.with_commas()} stations")
+    var table = Table(capacity, [10, 12, 22, 32])
+    for n in 0..capacity { _ = table.hear(station(n)) }
+
+    known = List.filled_by(calls_per_case, _ => station(rng.below(capacity)))
+    for length in [10, 22, 32] {
+      time(
+        "resolve {length} bits",
+        known,
+        call => table.resolve(ShortHash.of(call, length)) is :station(_),
+      )
+    }
+
+    time("recommend", known, call => table.recommend(call) is :hash(hash) and hash.length <= 22)
+    time("hear again", known, call => table.hear(call) is none)
+    newcomers = List.filled_by(calls_per_case, n => station(capacity + n))
+    time("hear and drop", newcomers, call => table.hear(call) is not none)
+  }
+}
