@@ -42,6 +42,9 @@ fn Slots.home(self, hash: u64) -> Int { Int(hash >> @home_shift) }
 // Returns the slot where the call sign with this hash is, or where it belongs.
 fn Slots.position(self, hash: u64) -> Int {
   var at = @home(hash)
+
+  // Most searches end within one step, so that step is taken without a branch to mispredict.
+  at += Int(full_hash(@calls[at]) < hash)
   while full_hash(@calls[at]) < hash { at += 1 }
   at
 }
