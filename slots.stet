@@ -8,8 +8,10 @@
 // for every station to have that home and still leave the last slot vacant. That slot ends any
 // scan.
 
-import ./call_sign { CallSign }
-import ./short_hash { HashLength, ShortHash, full_hash }
+part proofs/slots
+
+import ./call_sign { CallSign, max_packed }
+import ./short_hash { HashLength, ShortHash, full_hash, full_hashes_differ }
 
 // Each station has a number of 32 bits, and one number is kept for bookkeeping.
 pub type Capacity = Int where 1 <= it < 1 << 32
@@ -22,11 +24,38 @@ const vacant: u64 = 0
 // The ids are apart from the call signs, so that a lookup doesn't have to load them.
 pub type Slots { calls: List<u64>, ids: List<StationId>, home_shift: HomeShift }
   where ids.size == calls.size
+  claim every packed in @calls { packed <= max_packed }
+  claim is_in_order(@calls)
+  claim is_reachable(@calls, @home_shift)
 
 type HomeShift = Int where 31 <= it <= 63
 
+spec fn is_in_order(calls: [u64]) -> Bool {
+  every j in 0..calls.size {
+    every i in 0..j {
+      if calls[i] != vacant and calls[j] != vacant { full_hash(calls[i]) < full_hash(calls[j]) }
+    }
+  }
+}
+
+// Each call sign is at its home or after it, with no vacant slot in between.
+spec fn is_reachable(calls: [u64], shift: HomeShift) -> Bool {
+  every j in 0..calls.size {
+    if calls[j] != vacant {
+      home(full_hash(calls[j]), shift) <= j and every i in 0..j {
+        if home(full_hash(calls[j]), shift) <= i { calls[i] != vacant }
+      }
+    }
+  }
+}
+
+// Whether a call sign is anywhere in the array, whether or not a search would find it.
+pub spec fn Slots.has(self, call: CallSign) -> Bool { @calls.has(call.packed) }
+
 // The owner must never put in more call signs than the capacity.
 pub fn Slots.new(capacity: Capacity) -> Slots {
+  claim every call: CallSign { not result.has(call) }
+
   // With at least two homes for each station, few are more than a slot from home.
   home_bits = u64(2 * capacity - 1).bit_width()
   size = (1 << home_bits) + capacity
@@ -37,45 +66,98 @@ pub fn Slots.new(capacity: Capacity) -> Slots {
   }
 }
 
-fn Slots.home(self, hash: u64) -> Int { Int(hash >> @home_shift) }
+fn home(hash: u64, shift: HomeShift) -> Int { Int(hash >> shift) }
 
 // Returns the slot where the call sign with this hash is, or where it belongs.
 fn Slots.position(self, hash: u64) -> Int {
-  var at = @home(hash)
+  claim home(hash, @home_shift) <= result < @calls.size
+  claim every i in home(hash, @home_shift)..result { @calls[i] != vacant }
+  claim every i, packed in @calls {
+    if packed != vacant { (i < result) == (full_hash(packed) < hash) }
+  }
+
+  proof homes_are_in_order(@calls, @home_shift, hash)
+  var at = home(hash, @home_shift)
 
   // Most searches end within one step, so that step is taken without a branch to mispredict.
   at += Int(full_hash(@calls[at]) < hash)
-  while full_hash(@calls[at]) < hash { at += 1 }
+  while full_hash(@calls[at]) < hash {
+    invariant home(hash, @home_shift) <= at
+    invariant every i in home(hash, @home_shift)..at {
+      i < @calls.size and @calls[i] != vacant and full_hash(@calls[i]) < hash
+    }
+
+    at += 1
+  }
+
   at
 }
 
 pub fn Slots.id_of(self, call: CallSign) -> StationId? {
+  claim (result is not none) == @has(call)
+
   at = @position(full_hash(call.packed))
   if @calls[at] == call.packed { @ids[at] } else { none }
 }
 
 // Adds a call sign that isn't here yet, and moves those after it along, up to the next vacant slot.
 pub fn Slots.insert(edit self, call: CallSign, id: StationId) {
+  proved require not @has(call)
+
+  claim every other: CallSign { @has(other) == (other == call or (old self).has(other)) }
+
   var at = @position(full_hash(call.packed)), moving_call = call.packed, moving_id = id
+  spec start = at
+  spec before = @calls
   while moving_call != vacant {
+    invariant start <= at <= before.size and @calls.size == before.size
+    invariant moving_call == if at == start { call.packed } else { before[at - 1] }
+    invariant every i in start..at - 1 { before[i] != vacant }
+    invariant every i in 0..before.size {
+      @calls[i]
+        == if i < start or i >= at {
+          before[i]
+        } else if i == start {
+          call.packed
+        } else {
+          before[i - 1]
+        }
+    }
+
     moving_call = replace(edit @calls[at], moving_call)
     moving_id = replace(edit @ids[at], moving_id)
     at += 1
   }
+
+  proof insertion_is_sound(before, @calls, @home_shift, call.packed, start, at - 1)
 }
 
 // Removes a call sign that's here, and closes the gap with those after it that are away from home.
 pub fn Slots.remove(edit self, call: CallSign) {
+  claim every other: CallSign { @has(other) == (other != call and (old self).has(other)) }
+
   var at = @position(full_hash(call.packed))
+  spec start = at
+  spec before = @calls
   if @calls[at] != call.packed { panic("the call sign to remove is in the array") }
 
-  while @calls[at + 1] != vacant and @home(full_hash(@calls[at + 1])) <= at {
+  while @calls[at + 1] != vacant and home(full_hash(@calls[at + 1]), @home_shift) <= at {
+    invariant start <= at < before.size and @calls.size == before.size
+    invariant every i in start + 1..at + 1 {
+      before[i] != vacant and home(full_hash(before[i]), @home_shift) < i
+    }
+
+    invariant every i in 0..before.size {
+      @calls[i] == if i < start or i >= at { before[i] } else { before[i + 1] }
+    }
+
     @calls[at] = @calls[at + 1]
     @ids[at] = @ids[at + 1]
     at += 1
   }
 
   @calls[at] = vacant
+  proof removal_is_sound(before, @calls, @home_shift, start, at)
 }
 
 // Returns the most leading bits that a call sign's hash shares with another one's, or none if the
@@ -88,8 +170,8 @@ pub fn Slots.most_shared_bits(self, call: CallSign, shortest: HashLength) -> Int
   // The array is in order, so no hash is more alike than the nearest one on either side.
   (low, high) = ShortHash.of(call, shortest).bounds()
   var before = at - 1, after = at + 1
-  while before > @home(low) and @calls[before] == vacant { before -= 1 }
-  while after < @home(high) and @calls[after] == vacant { after += 1 }
+  while before > home(low, @home_shift) and @calls[before] == vacant { before -= 1 }
+  while after < home(high, @home_shift) and @calls[after] == vacant { after += 1 }
 
   shared_before = if before < 0 { 0 } else { shared_bits(hash, @calls[before]) }
   max(shared_before, shared_bits(hash, @calls[after]))
@@ -105,7 +187,7 @@ pub type Candidates { calls: [u64], at: Int, last_home: Int, high: u64 }
 
 pub fn Slots.candidates(self, hash: ShortHash) -> Candidates {
   (low, high) = hash.bounds()
-  Candidates { calls: @calls, at: @position(low), last_home: @home(high), high }
+  Candidates { calls: @calls, at: @position(low), last_home: home(high, @home_shift), high }
 }
 
 pub Candidates is Iterator {

@@ -7,8 +7,8 @@ fn Slots.expect_sound(self) {
   expect @calls.last() == vacant
   for at, packed in @calls {
     if packed == vacant { continue }
-    home = @home(full_hash(packed))
-    expect home <= at and not @calls[home..at].has(vacant)
+    start = home(full_hash(packed), @home_shift)
+    expect start <= at and not @calls[start..at].has(vacant)
   }
 }
 
