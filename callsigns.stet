@@ -45,6 +45,8 @@ pub type Table { slots: Slots, roster: Roster, lengths: HashLengths }
 pub fn Table.new(capacity: Capacity, lengths: [HashLength]) -> Table {
   require not lengths.is_empty()
 
+  claim every call: CallSign { not result.has(call) }
+
   Table { slots: Slots(capacity), roster: Roster(capacity), lengths: HashLengths.of(lengths) }
 }
 
@@ -54,7 +56,11 @@ pub fn Table.capacity(self) -> Int { @roster.capacity() }
 // The number of stations that it remembers now.
 pub fn Table.size(self) -> Int { @roster.size }
 
+// The claims use this for `remembers`. It looks through the whole array, and trusts no search.
+pub spec fn Table.has(self, call: CallSign) -> Bool { @slots.has(call) }
+
 pub fn Table.remembers(self, call: CallSign) -> Bool {
+  claim result == @has(call)
   claim never allocates
 
   @slots.id_of(call) is not none
@@ -116,6 +122,23 @@ fn Table.remember(edit self, call: CallSign) -> Remembered {
 
 // Finds the remembered stations that fit a hash of any length. This doesn't count as hearing them.
 pub fn Table.resolve(self, hash: ShortHash) -> Resolution {
+  claim if result is :unknown {
+    every call: CallSign { not (@has(call) and hash.fits(call)) }
+  }
+
+  claim if result is :station(found) {
+    every call: CallSign { (@has(call) and hash.fits(call)) == (call == found) }
+  }
+
+  claim if result is :ambiguous(rivals) {
+    (every call: CallSign { (@has(call) and hash.fits(call)) == rivals.will_give(call) })
+      and any one: CallSign {
+        any other: CallSign {
+          one != other and rivals.will_give(one) and rivals.will_give(other)
+        }
+      }
+  }
+
   claim never allocates
 
   candidates = @slots.candidates(hash)

@@ -184,18 +184,52 @@ fn shared_bits(hash: u64, neighbor: u64) -> Int {
 // The call signs that fit a short hash, in order of their full hashes. They're read from the array
 // one at a time, so there can be any number of them.
 pub type Candidates { calls: [u64], at: Int, last_home: Int, high: u64 }
+  claim @at >= 0 and every packed in @calls { packed <= max_packed }
+  claim is_in_order(@calls)
+
+  // After the last home, a vacant slot has no candidate beyond it.
+  claim every j, packed in @calls {
+    if packed != vacant and full_hash(packed) <= @high {
+      every i in 0..j {
+        if i >= @last_home { @calls[i] != vacant }
+      }
+    }
+  }
+
+// Whether a call sign is among the candidates that are still to come.
+pub spec fn Candidates.will_give(self, call: CallSign) -> Bool {
+  full_hash(call.packed) <= @high and any i, packed in @calls { i >= @at and packed == call.packed }
+}
 
 pub fn Slots.candidates(self, hash: ShortHash) -> Candidates {
+  claim every call: CallSign { result.will_give(call) == (@has(call) and hash.fits(call)) }
+
   (low, high) = hash.bounds()
+  proof homes_are_in_order(@calls, @home_shift, high)
   Candidates { calls: @calls, at: @position(low), last_home: home(high, @home_shift), high }
 }
 
 pub Candidates is Iterator {
   fn next(edit self) -> CallSign? {
+    // Each candidate is given once.
+    claim if result is some(given) { (old self).will_give(given) }
+    claim every call: CallSign {
+      @will_give(call) == ((old self).will_give(call) and result != call)
+    }
+
+    claim if result is none {
+      every call: CallSign { not (old self).will_give(call) }
+    }
+
     claim never allocates
 
     // A hash with few bits has several homes, and any of them may be vacant.
-    while @at < @last_home and @calls[@at] == vacant { @at += 1 }
+    while @at < @last_home and @calls[@at] == vacant {
+      invariant @at >= old @at
+        and every i in old @at..@at { i < @calls.size and @calls[i] == vacant }
+
+      @at += 1
+    }
 
     packed = @calls[@at]
     if packed == vacant or full_hash(packed) > @high { return none }
