@@ -46,6 +46,7 @@ pub fn Table.new(capacity: Capacity, lengths: [HashLength]) -> Table {
   require not lengths.is_empty()
 
   claim every call: CallSign { not result.has(call) }
+  claim every length in 1..=64 { result.allows(length) == lengths.has(length) }
 
   Table { slots: Slots(capacity), roster: Roster(capacity), lengths: HashLengths.of(lengths) }
 }
@@ -150,9 +151,42 @@ pub fn Table.resolve(self, hash: ShortHash) -> Resolution {
 // Gives the shortest allowed hash of a call sign that fits no other remembered station. Ask before
 // each message, since a station that's heard later may need a longer one.
 pub fn Table.recommend(self, call: CallSign) -> Recommendation {
+  claim (result is :in_full(:not_remembered)) == not @has(call)
+  claim if result is :hash(hash) {
+    @allows(hash.length) and every length in 1..hash.length {
+      if @allows(length) { @is_ambiguous(call, length) }
+    }
+  }
+
+  claim if result is :in_full(:ambiguous_at_every_length) {
+    every length in 1..=64 {
+      if @allows(length) { @is_ambiguous(call, length) }
+    }
+  }
+
+  // A receiver who remembers the same stations can't take the hash for anyone else.
+  claim if result is :hash(hash) {
+    every other: CallSign { (@has(other) and hash.fits(other)) == (other == call) }
+  }
+
   claim never allocates
+
+  prove every length in 1..=64 {
+    @is_ambiguous(call, length) == @slots.is_ambiguous(call, length)
+  } by {
+    slots.ambiguity_is_a_rival(@slots, call, length)
+  }
 
   shared = @slots.most_shared_bits(call, @lengths.shortest()) else return :in_full(:not_remembered)
   length = @lengths.shortest_over(shared) else return :in_full(:ambiguous_at_every_length)
   :hash(ShortHash.of(call, length))
+}
+
+pub spec fn Table.allows(self, length: Int) -> Bool { @lengths.has(length) }
+
+// Whether another remembered station has the same hash as this one, at this length.
+pub spec fn Table.is_ambiguous(self, call: CallSign, length: HashLength) -> Bool {
+  any other: CallSign {
+    other != call and @has(other) and ShortHash.of(call, length).fits(other)
+  }
 }

@@ -46,6 +46,13 @@ pub fn ShortHash.bounds(self) -> (u64, u64) {
   (low, low | (u64.max_value() >> (@length - 1) >> 1))
 }
 
+// Whether two full hashes start with the same bits, up to this length.
+pub spec fn start_alike(a: u64, b: u64, length: Int) -> Bool {
+  opaque
+
+  1 <= length <= 64 and a >> (64 - length) == b >> (64 - length)
+}
+
 // Two call signs can always be told apart by a long enough hash.
 pub proof fn full_hashes_differ(a: u64, b: u64) {
   claim if a != b { full_hash(a) != full_hash(b) }

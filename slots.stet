@@ -11,7 +11,7 @@
 part proofs/slots
 
 import ./call_sign { CallSign, max_packed }
-import ./short_hash { HashLength, ShortHash, full_hash, full_hashes_differ }
+import ./short_hash { HashLength, ShortHash, full_hash, full_hashes_differ, start_alike }
 
 // Each station has a number of 32 bits, and one number is kept for bookkeeping.
 pub type Capacity = Int where 1 <= it < 1 << 32
@@ -160,9 +160,39 @@ pub fn Slots.remove(edit self, call: CallSign) {
   proof removal_is_sound(before, @calls, @home_shift, start, at)
 }
 
+// Whether another call sign in the array has the same hash as this one, at this length.
+pub spec fn Slots.is_ambiguous(self, call: CallSign, length: Int) -> Bool {
+  any packed in @calls {
+    packed != vacant
+      and packed != call.packed
+      and start_alike(full_hash(call.packed), full_hash(packed), length)
+  }
+}
+
+// That's the same as another call sign's fitting this one's short hash.
+pub proof fn ambiguity_is_a_rival(slots: Slots, call: CallSign, length: HashLength) {
+  claim slots.is_ambiguous(call, length) == any other: CallSign {
+    other != call and slots.has(other) and ShortHash.of(call, length).fits(other)
+  }
+
+  prove every packed in slots.calls {
+    if packed != vacant {
+      slots.has(CallSign { packed })
+        and ShortHash.of(call, length).fits(CallSign { packed })
+          == start_alike(full_hash(call.packed), full_hash(packed), length)
+    }
+  }
+}
+
 // Returns the most leading bits that a call sign's hash shares with another one's, or none if the
 // call sign isn't here. Any number below `shortest` may be given as 0, which keeps the scan short.
 pub fn Slots.most_shared_bits(self, call: CallSign, shortest: HashLength) -> Int? {
+  claim (result is not none) == @has(call)
+  claim if result is some(bits) {
+    0 <= bits < 64
+      and every length in shortest..=64 { @is_ambiguous(call, length) == (length <= bits) }
+  }
+
   hash = full_hash(call.packed)
   at = @position(hash)
   if @calls[at] != call.packed { return none }
@@ -170,14 +200,37 @@ pub fn Slots.most_shared_bits(self, call: CallSign, shortest: HashLength) -> Int
   // The array is in order, so no hash is more alike than the nearest one on either side.
   (low, high) = ShortHash.of(call, shortest).bounds()
   var before = at - 1, after = at + 1
-  while before > home(low, @home_shift) and @calls[before] == vacant { before -= 1 }
-  while after < home(high, @home_shift) and @calls[after] == vacant { after += 1 }
+  while before > home(low, @home_shift) and @calls[before] == vacant {
+    invariant before < at and every i in before + 1..at { 0 <= i and @calls[i] == vacant }
+
+    before -= 1
+  }
+
+  while after < home(high, @home_shift) and @calls[after] == vacant {
+    invariant after > at and every i in at + 1..after { i < @calls.size and @calls[i] == vacant }
+
+    after += 1
+  }
 
   shared_before = if before < 0 { 0 } else { shared_bits(hash, @calls[before]) }
-  max(shared_before, shared_bits(hash, @calls[after]))
+  shared_after = shared_bits(hash, @calls[after])
+  proof neighbors_decide(self, call, shortest, at, before, after, max(shared_before, shared_after))
+  max(shared_before, shared_after)
 }
 
 fn shared_bits(hash: u64, neighbor: u64) -> Int {
+  claim 0 <= result <= 64
+  claim every length in 1..=64 {
+    (length <= result) == (neighbor != vacant and start_alike(hash, full_hash(neighbor), length))
+  }
+
+  prove every length in 1..=64 {
+    start_alike(hash, full_hash(neighbor), length)
+      == (length <= (hash ^ full_hash(neighbor)).leading_zeros())
+  } by {
+    zeros_count_shared_bits(hash, full_hash(neighbor), length)
+  }
+
   if neighbor == vacant { 0 } else { (hash ^ full_hash(neighbor)).leading_zeros() }
 }
 

@@ -79,3 +79,84 @@ proof fn removal_is_sound(before: [u64], after: [u64], shift: HomeShift, start: 
     }
   }
 }
+
+// A hash that lies between two others starts with any bits that those two share.
+proof fn between_starts_alike(a: u64, middle: u64, b: u64, length: HashLength) {
+  claim if start_alike(a, b, length) and (a <= middle <= b or b <= middle <= a) {
+    start_alike(a, middle, length)
+  }
+}
+
+proof fn zeros_count_shared_bits(a: u64, b: u64, length: HashLength) {
+  claim start_alike(a, b, length) == (length <= (a ^ b).leading_zeros()) by bits
+}
+
+proof fn shorter_starts_alike(a: u64, b: u64, shorter: HashLength, length: HashLength) {
+  claim if shorter <= length and start_alike(a, b, length) { start_alike(a, b, shorter) }
+
+  zeros_count_shared_bits(a, b, shorter)
+  zeros_count_shared_bits(a, b, length)
+}
+
+proof fn fitting_is_in_bounds(hash: ShortHash, full: u64) {
+  claim if full >> (64 - hash.length) == hash.value { hash.bounds().0 <= full <= hash.bounds().1 }
+}
+
+proof fn alike_is_in_bounds(call: CallSign, other: u64, shortest: HashLength, length: HashLength) {
+  low = ShortHash.of(call, shortest).bounds().0
+  high = ShortHash.of(call, shortest).bounds().1
+
+  claim if length >= shortest and start_alike(full_hash(call.packed), other, length) {
+    low <= other <= high
+  }
+
+  shorter_starts_alike(full_hash(call.packed), other, shortest, length)
+  fitting_is_in_bounds(ShortHash.of(call, shortest), other)
+}
+
+// The slots at `before` and `after` show whether the call sign at `at` has a rival anywhere.
+proof fn neighbors_decide(
+  slots: Slots,
+  call: CallSign,
+  shortest: HashLength,
+  at: Int,
+  before: Int,
+  after: Int,
+  bits: Int,
+) {
+  calls = slots.calls
+  hash = full_hash(call.packed)
+  low = ShortHash.of(call, shortest).bounds().0
+  high = ShortHash.of(call, shortest).bounds().1
+
+  require -1 <= before < at < after < calls.size, calls[at] == call.packed
+  require every i in before + 1..after { i == at or calls[i] == vacant }
+  require before <= home(low, slots.home_shift) or calls[before] != vacant
+  require after >= home(high, slots.home_shift) or calls[after] != vacant
+  require every length in 1..=64 {
+    (length <= bits)
+      == (is_rival(calls, before, hash, length) or is_rival(calls, after, hash, length))
+  }
+
+  claim every length in shortest..=64 { slots.is_ambiguous(call, length) == (length <= bits) }
+
+  homes_are_in_order(calls, slots.home_shift, low)
+  homes_are_in_order(calls, slots.home_shift, high)
+  prove every length in shortest..=64 {
+    every i in 0..calls.size {
+      if i != at and is_rival(calls, i, hash, length) { length <= bits }
+    }
+  } by {
+    alike_is_in_bounds(call, full_hash(calls[i]), shortest, length)
+    between_starts_alike(
+      hash,
+      full_hash(calls[if i < at { before } else { after }]),
+      full_hash(calls[i]),
+      length,
+    )
+  }
+}
+
+spec fn is_rival(calls: [u64], at: Int, hash: u64, length: Int) -> Bool {
+  0 <= at < calls.size and calls[at] != vacant and start_alike(hash, full_hash(calls[at]), length)
+}
