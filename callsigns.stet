@@ -40,12 +40,27 @@ NotInConversation is Shown {
 
 // The stations that were heard most recently. It takes all of its memory when it's made.
 pub type Table { slots: Slots, roster: Roster, lengths: HashLengths }
+  // The array and the roster have the same stations, under the same ids.
+  claim every call: CallSign {
+    if @slots.stored_id(call) is some(id) { @roster.station(id).packed == call.packed }
+  }
+
+  claim every call: CallSign {
+    every id: StationId {
+      if @roster.station(id).packed == call.packed { @slots.stored_id(call) == id }
+    }
+  }
+
+  claim every pub method {
+    @lengths == old @lengths and @capacity() == (old self).capacity()
+  }
 
 // The lengths are those that the mode can send, in any order.
 pub fn Table.new(capacity: Capacity, lengths: [HashLength]) -> Table {
   require not lengths.is_empty()
 
   claim every call: CallSign { not result.has(call) }
+  claim result.size() == 0 and result.capacity() == capacity
   claim every length in 1..=64 { result.allows(length) == lengths.has(length) }
 
   Table { slots: Slots(capacity), roster: Roster(capacity), lengths: HashLengths.of(lengths) }
@@ -57,9 +72,6 @@ pub fn Table.capacity(self) -> Int { @roster.capacity() }
 // The number of stations that it remembers now.
 pub fn Table.size(self) -> Int { @roster.size }
 
-// The claims use this for `remembers`. It looks through the whole array, and trusts no search.
-pub spec fn Table.has(self, call: CallSign) -> Bool { @slots.has(call) }
-
 pub fn Table.remembers(self, call: CallSign) -> Bool {
   claim result == @has(call)
   claim never allocates
@@ -69,6 +81,7 @@ pub fn Table.remembers(self, call: CallSign) -> Bool {
 
 // The number of conversations that a station is in.
 pub fn Table.conversations(self, call: CallSign) -> Int {
+  claim result == @conversation_count(call)
   claim never allocates
 
   id = @slots.id_of(call) else return 0
@@ -78,6 +91,16 @@ pub fn Table.conversations(self, call: CallSign) -> Int {
 // Remembers a call sign that was heard in full. If a new one needs room, this drops and returns the
 // station that has gone unheard for longest, of those that aren't in a conversation.
 pub fn Table.hear(edit self, call: CallSign) -> CallSign? fails Full {
+  claim if succeeds { @has_taken_in(old self, call, result) } else { identical(self, old self) }
+  claim if (old self).has_room_for(call) { succeeds and result is none }
+  claim every other: CallSign {
+    @conversation_count(other) == (old self).conversation_count(other)
+  }
+
+  claim every other: CallSign {
+    if (old self).conversation_count(other) > 0 { @has(other) }
+  }
+
   claim never allocates
 
   @remember(call).dropped
@@ -85,6 +108,13 @@ pub fn Table.hear(edit self, call: CallSign) -> CallSign? fails Full {
 
 // Hears a station, and keeps it until the conversation ends. It may be in several at once.
 pub fn Table.begin_conversation(edit self, call: CallSign) -> CallSign? fails Full {
+  claim if succeeds { @has_taken_in(old self, call, result) } else { identical(self, old self) }
+  claim if (old self).has_room_for(call) { succeeds and result is none }
+  claim if succeeds { @counts_differ(old self, call, 1) }
+  claim every other: CallSign {
+    if (old self).conversation_count(other) > 0 { @has(other) }
+  }
+
   claim never allocates
 
   Remembered { id, dropped } = @remember(call)
@@ -94,6 +124,9 @@ pub fn Table.begin_conversation(edit self, call: CallSign) -> CallSign? fails Fu
 
 // Ends one of a station's conversations. After its last, it counts as just heard.
 pub fn Table.end_conversation(edit self, call: CallSign) fails NotInConversation {
+  claim succeeds == ((old self).conversation_count(call) > 0)
+  claim if succeeds { @counts_differ(old self, call, -1) } else { identical(self, old self) }
+  claim every other: CallSign { @has(other) == (old self).has(other) }
   claim never allocates
 
   id = @slots.id_of(call) else fail NotInConversation { call }
@@ -104,6 +137,15 @@ pub fn Table.end_conversation(edit self, call: CallSign) fails NotInConversation
 type Remembered { id: StationId, dropped: CallSign? = none }
 
 fn Table.remember(edit self, call: CallSign) -> Remembered {
+  claim if succeeds {
+    @has_taken_in(old self, call, result.dropped) and @slots.stored_id(call) == result.id
+  } else {
+    identical(self, old self)
+  }
+
+  claim if (old self).has_room_for(call) { succeeds and result.dropped is none }
+  claim @counts_differ(old self, call, 0)
+
   if @slots.id_of(call) is some(known) {
     @roster.mark_heard(known)
     return Remembered { id: known }
@@ -182,11 +224,39 @@ pub fn Table.recommend(self, call: CallSign) -> Recommendation {
   :hash(ShortHash.of(call, length))
 }
 
+// The rest of this file defines the words that the claims use. None of it is compiled.
+
+// Whether a station is remembered. This looks through the whole array, and trusts no search.
+pub spec fn Table.has(self, call: CallSign) -> Bool { @slots.has(call) }
+
 pub spec fn Table.allows(self, length: Int) -> Bool { @lengths.has(length) }
 
 // Whether another remembered station has the same hash as this one, at this length.
 pub spec fn Table.is_ambiguous(self, call: CallSign, length: HashLength) -> Bool {
   any other: CallSign {
     other != call and @has(other) and ShortHash.of(call, length).fits(other)
+  }
+}
+
+pub spec fn Table.conversation_count(self, call: CallSign) -> Int {
+  if @slots.stored_id(call) is some(id) { @roster.station(id).conversations } else { 0 }
+}
+
+// Whether a station can be heard without dropping another.
+pub spec fn Table.has_room_for(self, call: CallSign) -> Bool { @has(call) or @size() < @capacity() }
+
+// The table has this station, and all that it had before except the one that was dropped.
+pub spec fn Table.has_taken_in(self, before: Table, call: CallSign, dropped: CallSign?) -> Bool {
+  (if dropped is some(station) { station != call and before.has(station) })
+    and every other: CallSign {
+      @has(other) == (other == call or (before.has(other) and dropped != other))
+    }
+}
+
+// One station's count of conversations has changed by this much, and no other's has.
+pub spec fn Table.counts_differ(self, before: Table, call: CallSign, change: Int) -> Bool {
+  every other: CallSign {
+    @conversation_count(other)
+      == before.conversation_count(other) + if other == call { change } else { 0 }
   }
 }

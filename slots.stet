@@ -52,6 +52,17 @@ spec fn is_reachable(calls: [u64], shift: HomeShift) -> Bool {
 // Whether a call sign is anywhere in the array, whether or not a search would find it.
 pub spec fn Slots.has(self, call: CallSign) -> Bool { @calls.has(call.packed) }
 
+// The id that's kept with a call sign, wherever that is.
+pub spec fn Slots.stored_id(self, call: CallSign) -> StationId? {
+  claim (result is not none) == @has(call)
+
+  id_beside(@calls, @ids, call.packed)
+}
+
+spec fn id_beside(calls: [u64], ids: [StationId], packed: u64) -> StationId? {
+  if calls.find(packed) is some(at) and at < ids.size { ids[at] } else { none }
+}
+
 // The owner must never put in more call signs than the capacity.
 pub fn Slots.new(capacity: Capacity) -> Slots {
   claim every call: CallSign { not result.has(call) }
@@ -94,8 +105,9 @@ fn Slots.position(self, hash: u64) -> Int {
 }
 
 pub fn Slots.id_of(self, call: CallSign) -> StationId? {
-  claim (result is not none) == @has(call)
+  claim result == @stored_id(call)
 
+  proof each_call_has_one_id(@calls, @ids)
   at = @position(full_hash(call.packed))
   if @calls[at] == call.packed { @ids[at] } else { none }
 }
@@ -104,52 +116,50 @@ pub fn Slots.id_of(self, call: CallSign) -> StationId? {
 pub fn Slots.insert(edit self, call: CallSign, id: StationId) {
   proved require not @has(call)
 
-  claim every other: CallSign { @has(other) == (other == call or (old self).has(other)) }
+  claim every other: CallSign {
+    @stored_id(other) == if other == call { some(id) } else { (old self).stored_id(other) }
+  }
 
   var at = @position(full_hash(call.packed)), moving_call = call.packed, moving_id = id
   spec start = at
-  spec before = @calls
+  spec calls = @calls
+  spec ids = @ids
   while moving_call != vacant {
-    invariant start <= at <= before.size and @calls.size == before.size
-    invariant moving_call == if at == start { call.packed } else { before[at - 1] }
-    invariant every i in start..at - 1 { before[i] != vacant }
-    invariant every i in 0..before.size {
-      @calls[i]
-        == if i < start or i >= at {
-          before[i]
-        } else if i == start {
-          call.packed
-        } else {
-          before[i - 1]
-        }
-    }
+    invariant start <= at <= calls.size
+    invariant moving_call == if at == start { call.packed } else { calls[at - 1] }
+    invariant moving_id == if at == start { id } else { ids[at - 1] }
+    invariant every i in start..at - 1 { calls[i] != vacant }
+    invariant is_moved_along(calls, @calls, start, at, call.packed)
+    invariant is_moved_along(ids, @ids, start, at, id)
 
     moving_call = replace(edit @calls[at], moving_call)
     moving_id = replace(edit @ids[at], moving_id)
     at += 1
   }
 
-  proof insertion_is_sound(before, @calls, @home_shift, call.packed, start, at - 1)
+  proof insertion_is_sound(calls, @calls, @home_shift, call.packed, start, at - 1)
+  proof ids_move_along(calls, ids, @calls, @ids, call, id, start, at - 1)
 }
 
 // Removes a call sign that's here, and closes the gap with those after it that are away from home.
 pub fn Slots.remove(edit self, call: CallSign) {
-  claim every other: CallSign { @has(other) == (other != call and (old self).has(other)) }
+  proved require @has(call)
+
+  claim every other: CallSign {
+    @stored_id(other) == if other == call { none } else { (old self).stored_id(other) }
+  }
 
   var at = @position(full_hash(call.packed))
   spec start = at
-  spec before = @calls
-  if @calls[at] != call.packed { panic("the call sign to remove is in the array") }
-
+  spec calls = @calls
+  spec ids = @ids
   while @calls[at + 1] != vacant and home(full_hash(@calls[at + 1]), @home_shift) <= at {
-    invariant start <= at < before.size and @calls.size == before.size
+    invariant start <= at < calls.size
     invariant every i in start + 1..at + 1 {
-      before[i] != vacant and home(full_hash(before[i]), @home_shift) < i
+      calls[i] != vacant and home(full_hash(calls[i]), @home_shift) < i
     }
 
-    invariant every i in 0..before.size {
-      @calls[i] == if i < start or i >= at { before[i] } else { before[i + 1] }
-    }
+    invariant is_moved_back(calls, @calls, start, at) and is_moved_back(ids, @ids, start, at)
 
     @calls[at] = @calls[at + 1]
     @ids[at] = @ids[at + 1]
@@ -157,7 +167,8 @@ pub fn Slots.remove(edit self, call: CallSign) {
   }
 
   @calls[at] = vacant
-  proof removal_is_sound(before, @calls, @home_shift, start, at)
+  proof removal_is_sound(calls, @calls, @home_shift, start, at)
+  proof ids_move_back(calls, ids, @calls, @ids, start, at)
 }
 
 // Whether another call sign in the array has the same hash as this one, at this length.

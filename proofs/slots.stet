@@ -9,6 +9,27 @@ proof fn homes_are_in_order(calls: [u64], shift: HomeShift, hash: u64) {
   }
 }
 
+// An item has gone in at `start`, and the slots up to `end` hold what was one slot earlier.
+spec fn is_moved_along<T: Exact + Equal>(
+  before: [T],
+  after: [T],
+  start: Int,
+  end: Int,
+  item: T,
+) -> Bool {
+  after.size == before.size and start >= 0 and every i in 0..before.size {
+    after[i]
+      == if i < start or i >= end { before[i] } else if i == start { item } else { before[i - 1] }
+  }
+}
+
+// The slots from `start` up to `end` hold what was one slot later.
+spec fn is_moved_back<T: Exact + Equal>(before: [T], after: [T], start: Int, end: Int) -> Bool {
+  after.size == before.size and end < before.size and every i in 0..before.size {
+    after[i] == if i < start or i >= end { before[i] } else { before[i + 1] }
+  }
+}
+
 // A call sign goes in at `start`, and those from there move along to fill the vacant slot at `end`.
 proof fn insertion_is_sound(
   before: [u64],
@@ -26,10 +47,7 @@ proof fn insertion_is_sound(
     if other != vacant { (i < start) == (full_hash(other) < full_hash(packed)) }
   }
 
-  require every i in 0..before.size {
-    after[i]
-      == if i < start or i > end { before[i] } else if i == start { packed } else { before[i - 1] }
-  }
+  require is_moved_along(before, after, start, end + 1, packed)
 
   claim is_in_order(after), is_reachable(after, shift)
   claim every other: u64 {
@@ -78,6 +96,74 @@ proof fn removal_is_sound(before: [u64], after: [u64], shift: HomeShift, start: 
       before[i] == after[if start < i <= end { i - 1 } else { i }]
     }
   }
+}
+
+proof fn each_call_has_one_id(calls: [u64], ids: [StationId]) {
+  require is_in_order(calls), ids.size == calls.size
+
+  claim every i, packed in calls {
+    if packed != vacant { id_beside(calls, ids, packed) == ids[i] }
+  }
+}
+
+proof fn ids_move_along(
+  calls: [u64],
+  ids: [StationId],
+  new_calls: [u64],
+  new_ids: [StationId],
+  call: CallSign,
+  id: StationId,
+  start: Int,
+  end: Int,
+) {
+  require is_in_order(calls), is_in_order(new_calls), ids.size == calls.size
+  require 0 <= start <= end < calls.size, calls[end] == vacant
+  require is_moved_along(calls, new_calls, start, end + 1, call.packed),
+    is_moved_along(ids, new_ids, start, end + 1, id)
+
+  claim id_beside(new_calls, new_ids, call.packed) == id
+  claim every packed in calls {
+    if packed != vacant {
+      id_beside(new_calls, new_ids, packed) == id_beside(calls, ids, packed)
+    }
+  }
+
+  each_call_has_one_id(calls, ids)
+  each_call_has_one_id(new_calls, new_ids)
+  prove new_calls[start] == call.packed and new_ids[start] == id
+  prove every i in 0..calls.size {
+    moved = if start <= i < end { i + 1 } else { i }
+    if i != end { calls[i] == new_calls[moved] and ids[i] == new_ids[moved] }
+  }
+}
+
+proof fn ids_move_back(
+  calls: [u64],
+  ids: [StationId],
+  new_calls: [u64],
+  new_ids: [StationId],
+  start: Int,
+  end: Int,
+) {
+  require is_in_order(calls),
+    is_in_order(new_calls),
+    ids.size == calls.size,
+    new_calls.size == calls.size
+  require 0 <= start <= end < calls.size,
+    new_calls[end] == vacant,
+    is_moved_back(ids, new_ids, start, end)
+  require every i in 0..calls.size {
+    i == end or new_calls[i] == calls[if start <= i < end { i + 1 } else { i }]
+  }
+
+  claim every packed in new_calls {
+    if packed != vacant {
+      id_beside(new_calls, new_ids, packed) == id_beside(calls, ids, packed)
+    }
+  }
+
+  each_call_has_one_id(calls, ids)
+  each_call_has_one_id(new_calls, new_ids)
 }
 
 // A hash that lies between two others starts with any bits that those two share.
