@@ -1,0 +1,52 @@
+// A short spell on the air, as K1ABC's station sees it.
+import callsigns { CallSign, ShortHash, Table }
+
+fn hear(edit table: Table, text: Str) {
+  call = CallSign.parse(text)
+  Console.print("heard {call}")
+  if table.hear(call) is some(dropped) { Console.print("  {dropped} is dropped to make room") }
+}
+
+fn receive(table: Table, length: Int, bits: u64) {
+  hash = ShortHash.from_bits(length, bits) else panic("the demo's hashes fit their lengths")
+  sender = match table.resolve(hash) {
+    :unknown => "nobody that we know"
+    :station(call) => "{call}"
+    :ambiguous(candidates) => "one of {candidates.map(call => call.text()).join(", ")}"
+  }
+
+  Console.print("received {bits} in {length} bits, which is {sender}")
+}
+
+fn send(table: Table, call: CallSign) {
+  match table.recommend(call) {
+    :hash(hash) => Console.print("send {call} as {hash.value} in {hash.length} bits")
+    :in_full(_) => Console.print("send {call} in full")
+  }
+}
+
+fn main() {
+  var table = Table(3, [10, 12, 22])
+
+  // Our own call sign stays for good, as a conversation that never ends.
+  me = CallSign.parse("K1ABC")
+  _ = table.begin_conversation(me)
+  send(table, me)
+
+  // This station's 10-bit hash is the same as ours.
+  hear(edit table, "G4AHA")
+  receive(table, 10, 136)
+  receive(table, 12, 547)
+  send(table, me)
+
+  friend = CallSign.parse("W9XYZ")
+  send(table, friend)
+  _ = table.begin_conversation(friend)
+  Console.print("talking with {friend}")
+  send(table, friend)
+
+  for text in ["PJ4/K1ABC", "ZS6A"] { hear(edit table, text) }
+  receive(table, 10, 938)
+  receive(table, 12, 547)
+  table.end_conversation(friend)
+}
