@@ -1,0 +1,44 @@
+// Turns over a table with room for about as many stations as there are hams, and checks every
+// answer against a plain count of each hash.
+import callsigns { CallSign, ShortHash, Table }
+
+const capacity = 3_000_000
+const talking = 1000
+
+// Distinct call signs of about seven characters.
+fn station(n: Int) -> CallSign { CallSign { packed: u64(3_000_000_000 + n * n) } }
+
+fn check(holds: Bool, what: Str) {
+  if not holds { panic("{what}") }
+}
+
+fn main() {
+  var table = Table(capacity, [10, 22, 64])
+  for n in 0..talking { _ = table.begin_conversation(station(n)) }
+  for n in talking..2 * capacity {
+    oldest = if n < capacity { none } else { some(station(n - capacity + talking)) }
+    check(table.hear(station(n)) == oldest, "the wrong station was dropped")
+  }
+
+  remembered = List.filled_by(capacity, n => station(if n < talking { n } else { n + capacity }))
+  var counts = List.filled(1 << 22, 0)
+  for call in remembered { counts[Int(ShortHash.of(call, 22).value)] += 1 }
+
+  for value, count in counts {
+    found = match table.resolve(ShortHash { length: 22, value: u64(value) }) {
+      :unknown => 0
+      :station(_) => 1
+      :ambiguous(candidates) => candidates.count()
+    }
+
+    check(found == count, "a hash has the wrong number of stations")
+  }
+
+  for call in remembered {
+    length = if counts[Int(ShortHash.of(call, 22).value)] == 1 { 22 } else { 64 }
+    check(
+      table.recommend(call) == :hash(ShortHash.of(call, length)),
+      "the wrong hash was recommended",
+    )
+  }
+}
