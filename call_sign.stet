@@ -38,8 +38,6 @@ pub fn CallSign.parse(text: [u8]) -> CallSign fails InvalidCallSign {
 
   var packed: u64 = 0
   for at, character in text {
-    invariant spelling(packed) == text[..at].map(c => c.upper_ascii())
-
     digit = digit_of(character) else fail :bad_character(at)
     packed = packed * radix + u64(digit)
   }

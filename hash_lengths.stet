@@ -11,11 +11,7 @@ pub fn HashLengths.of(lengths: [HashLength]) -> HashLengths {
   claim every length in 1..=64 { result.has(length) == lengths.has(length) }
 
   var mask: u64 = 0
-  for at, length in lengths {
-    invariant every n in 1..=64 { has_bit(mask, n - 1) == lengths[..at].has(n) }
-
-    mask |= 1 << (length - 1)
-  }
+  for length in lengths { mask |= 1 << (length - 1) }
 
   HashLengths { mask }
 }

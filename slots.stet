@@ -94,9 +94,6 @@ fn Slots.position(self, hash: u64) -> Int {
   at += Int(full_hash(@calls[at]) < hash)
   while full_hash(@calls[at]) < hash {
     invariant home(hash, @home_shift) <= at
-    invariant every i in home(hash, @home_shift)..at {
-      i < @calls.size and @calls[i] != vacant and full_hash(@calls[i]) < hash
-    }
 
     at += 1
   }
@@ -107,7 +104,6 @@ fn Slots.position(self, hash: u64) -> Int {
 pub fn Slots.id_of(self, call: CallSign) -> StationId? {
   claim result == @stored_id(call)
 
-  proof each_call_has_one_id(@calls, @ids)
   at = @position(full_hash(call.packed))
   if @calls[at] == call.packed { @ids[at] } else { none }
 }
@@ -125,10 +121,8 @@ pub fn Slots.insert(edit self, call: CallSign, id: StationId) {
   spec calls = @calls
   spec ids = @ids
   while moving_call != vacant {
-    invariant start <= at <= calls.size
     invariant moving_call == if at == start { call.packed } else { calls[at - 1] }
     invariant moving_id == if at == start { id } else { ids[at - 1] }
-    invariant every i in start..at - 1 { calls[i] != vacant }
     invariant is_moved_along(calls, @calls, start, at, call.packed)
     invariant is_moved_along(ids, @ids, start, at, id)
 
@@ -154,11 +148,7 @@ pub fn Slots.remove(edit self, call: CallSign) {
   spec calls = @calls
   spec ids = @ids
   while @calls[at + 1] != vacant and home(full_hash(@calls[at + 1]), @home_shift) <= at {
-    invariant start <= at < calls.size
-    invariant every i in start + 1..at + 1 {
-      calls[i] != vacant and home(full_hash(calls[i]), @home_shift) < i
-    }
-
+    // The gap has moved from start to here, and each id has stayed beside its call sign.
     invariant is_moved_back(calls, @calls, start, at) and is_moved_back(ids, @ids, start, at)
 
     @calls[at] = @calls[at + 1]
@@ -211,17 +201,8 @@ pub fn Slots.most_shared_bits(self, call: CallSign, shortest: HashLength) -> Int
   // The array is in order, so no hash is more alike than the nearest one on either side.
   (low, high) = ShortHash.of(call, shortest).bounds()
   var before = at - 1, after = at + 1
-  while before > home(low, @home_shift) and @calls[before] == vacant {
-    invariant before < at and every i in before + 1..at { 0 <= i and @calls[i] == vacant }
-
-    before -= 1
-  }
-
-  while after < home(high, @home_shift) and @calls[after] == vacant {
-    invariant after > at and every i in at + 1..after { i < @calls.size and @calls[i] == vacant }
-
-    after += 1
-  }
+  while before > home(low, @home_shift) and @calls[before] == vacant { before -= 1 }
+  while after < home(high, @home_shift) and @calls[after] == vacant { after += 1 }
 
   shared_before = if before < 0 { 0 } else { shared_bits(hash, @calls[before]) }
   shared_after = shared_bits(hash, @calls[after])
@@ -269,7 +250,6 @@ pub fn Slots.candidates(self, hash: ShortHash) -> Candidates {
   claim every call: CallSign { result.will_give(call) == (@has(call) and hash.fits(call)) }
 
   (low, high) = hash.bounds()
-  proof homes_are_in_order(@calls, @home_shift, high)
   Candidates { calls: @calls, at: @position(low), last_home: home(high, @home_shift), high }
 }
 
@@ -288,12 +268,7 @@ pub Candidates is Iterator {
     claim never allocates
 
     // A hash with few bits has several homes, and any of them may be vacant.
-    while @at < @last_home and @calls[@at] == vacant {
-      invariant @at >= old @at
-        and every i in old @at..@at { i < @calls.size and @calls[i] == vacant }
-
-      @at += 1
-    }
+    while @at < @last_home and @calls[@at] == vacant { @at += 1 }
 
     packed = @calls[@at]
     if packed == vacant or full_hash(packed) > @high { return none }

@@ -59,11 +59,6 @@ proof fn insertion_is_sound(
   }
 
   prove after[start] == packed
-  prove every i in 0..before.size {
-    if i != end {
-      before[i] == after[if start <= i < end { i + 1 } else { i }]
-    }
-  }
 }
 
 // The call sign at `start` is removed, and those after it move back, leaving `end` vacant.
@@ -128,13 +123,8 @@ proof fn ids_move_along(
     }
   }
 
-  each_call_has_one_id(calls, ids)
   each_call_has_one_id(new_calls, new_ids)
   prove new_calls[start] == call.packed and new_ids[start] == id
-  prove every i in 0..calls.size {
-    moved = if start <= i < end { i + 1 } else { i }
-    if i != end { calls[i] == new_calls[moved] and ids[i] == new_ids[moved] }
-  }
 }
 
 proof fn ids_move_back(
@@ -161,9 +151,6 @@ proof fn ids_move_back(
       id_beside(new_calls, new_ids, packed) == id_beside(calls, ids, packed)
     }
   }
-
-  each_call_has_one_id(calls, ids)
-  each_call_has_one_id(new_calls, new_ids)
 }
 
 // A hash that lies between two others starts with any bits that those two share.
@@ -181,7 +168,6 @@ proof fn shorter_starts_alike(a: u64, b: u64, shorter: HashLength, length: HashL
   claim if shorter <= length and start_alike(a, b, length) { start_alike(a, b, shorter) }
 
   zeros_count_shared_bits(a, b, shorter)
-  zeros_count_shared_bits(a, b, length)
 }
 
 proof fn fitting_is_in_bounds(hash: ShortHash, full: u64) {
