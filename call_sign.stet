@@ -47,6 +47,9 @@ pub fn CallSign.parse(text: [u8]) -> CallSign fails InvalidCallSign {
 
 // Returns the call sign that packs to this number, or none if no call sign does.
 pub fn CallSign.from_packed(packed: u64) -> CallSign? {
+  claim (result is not none) == (1 <= spelling(packed).size <= 12)
+  claim if result is some(call) { call.packed == packed }
+
   if 1 <= packed <= max_packed { CallSign { packed } } else { none }
 }
 

@@ -119,7 +119,8 @@ fn expect_same_recommendation(table: Table, model: Model, station: CallSign) {
 
 fn expect_same_matches(table: Table, model: Model, length: HashLength, value: u64) {
   expected = model.matches(length, value).sorted_by(station => hash_value(station, 64))
-  match table.resolve(ShortHash { length, value }) {
+  received = ShortHash.from_bits(length, value) else panic("the value fits its length")
+  match table.resolve(received) {
     :unknown => expect expected.is_empty()
     :station(station) => expect expected == [station]
     :ambiguous(candidates) => expect expected.size >= 2 and candidates.list() == expected

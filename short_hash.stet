@@ -24,6 +24,9 @@ pub fn ShortHash.of(call: CallSign, length: HashLength) -> ShortHash {
 
 // Returns none if the length is out of range, or the value has too many bits for it.
 pub fn ShortHash.from_bits(length: Int, value: u64) -> ShortHash? {
+  claim (result is not none) == (1 <= length <= 64 and value < 1 << length)
+  claim if result is some(hash) { hash.length == length and hash.value == value }
+
   if 1 <= length <= 64 and value <= u64.max_value() >> (64 - length) {
     ShortHash { length, value }
   } else {

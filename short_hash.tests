@@ -18,6 +18,16 @@ test "bits from the air have to fit their length" {
   expect ShortHash.from_bits(each(-1, 0, 65), 0) is none
 }
 
+test "every length takes its lowest and highest values as they are, and nothing higher" {
+  length = each(1..=64)
+  highest = u64((i128(1) << length) - 1)
+  for value in [0, 1, highest / 2 + 1, highest] {
+    expect ShortHash.from_bits(length, value) == ShortHash { length, value }
+  }
+
+  if length < 64 { expect ShortHash.from_bits(length, highest + 1) is none }
+}
+
 test "a short hash stands for a range of full ones" {
   expect ShortHash { length: 1, value: 1 }.bounds() == (1 << 63, u64.max_value())
   expect ShortHash { length: 60, value: 2 }.bounds() == (32, 47)
