@@ -18,6 +18,7 @@ pub fn full_hash(packed: u64) -> u64 { packed *% multiplier -% 1 }
 
 pub fn ShortHash.of(call: CallSign, length: HashLength) -> ShortHash {
   claim result.length == length and result.fits(call)
+  claim result.value == on_the_air(call, length)
 
   ShortHash { length, value: full_hash(call.packed) >> (64 - length) }
 }
@@ -36,6 +37,8 @@ pub fn ShortHash.from_bits(length: Int, value: u64) -> ShortHash? {
 
 // Whether this is the call sign's hash.
 pub fn ShortHash.fits(self, call: CallSign) -> Bool {
+  claim result == (@value == on_the_air(call, @length))
+
   full_hash(call.packed) >> (64 - @length) == @value
 }
 
@@ -47,6 +50,14 @@ pub fn ShortHash.bounds(self) -> (u64, u64) {
 
   low = @value <<% (64 - @length)
   (low, low | (u64.max_value() >> (@length - 1) >> 1))
+}
+
+// The hash as README.md defines it. It shares nothing with the code, so that it can't change with
+// it.
+pub spec fn on_the_air(call: CallSign, length: HashLength) -> Int {
+  opaque
+
+  ((Int(call.packed) * 0x9e37_79b9_7f4a_7c15 - 1) % (1 << 64)) >> (64 - length)
 }
 
 // Whether two full hashes start with the same bits, up to this length.

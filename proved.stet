@@ -1,0 +1,32 @@
+// Laws about several calls, which say what must never happen to an operator. Nothing imports this
+// file, and it's only here for its proofs.
+
+import ./callsigns { CallSign, ShortHash, Table }
+
+// One station sends the hash that it was told to, and another reads those bits off the air. If the
+// receiver remembers the call sign, it never takes the message for someone else's or for a
+// stranger's, whatever else the two have heard.
+pub fn is_never_mistaken(sender: Table, receiver: Table, call: CallSign) -> Bool {
+  claim if receiver.has(call) { result }
+
+  :hash(sent) = sender.recommend(call) else return true
+  received = ShortHash.from_bits(sent.length, sent.value) else return false
+  match receiver.resolve(received) {
+    :unknown => false
+    :station(found) => found == call
+    :ambiguous(_) => true
+  }
+}
+
+// If the receiver also remembers nobody that the sender doesn't, it has no doubt who's meant.
+pub fn is_understood(sender: Table, receiver: Table, call: CallSign) -> Bool {
+  spec knows_no_more = every other: CallSign {
+    if receiver.has(other) { sender.has(other) }
+  }
+
+  claim if receiver.has(call) and knows_no_more { result }
+
+  :hash(sent) = sender.recommend(call) else return true
+  received = ShortHash.from_bits(sent.length, sent.value) else return false
+  receiver.resolve(received) is :station(found) and found == call
+}
