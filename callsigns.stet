@@ -51,6 +51,8 @@ pub type Table { slots: Slots, roster: Roster, lengths: HashLengths }
     }
   }
 
+  claim @slots.size() == @roster.size
+
   claim every pub method {
     @lengths == old @lengths and @capacity() == (old self).capacity()
   }
@@ -70,7 +72,12 @@ pub fn Table.new(capacity: Capacity, lengths: [HashLength]) -> Table {
 pub fn Table.capacity(self) -> Int { @roster.capacity() }
 
 // The number of stations that it remembers now.
-pub fn Table.size(self) -> Int { @roster.size }
+pub fn Table.size(self) -> Int {
+  claim result == @stations().size and result <= @capacity()
+  claim never allocates
+
+  @roster.size
+}
 
 pub fn Table.remembers(self, call: CallSign) -> Bool {
   claim result == @has(call)
@@ -228,6 +235,14 @@ pub fn Table.recommend(self, call: CallSign) -> Recommendation {
 
 // Whether a station is remembered. This looks through the whole array, and trusts no search.
 pub spec fn Table.has(self, call: CallSign) -> Bool { @slots.has(call) }
+
+// Each remembered station once, and nobody else.
+pub spec fn Table.stations(self) -> [CallSign] {
+  claim result.all_distinct(call => call)
+  claim every call: CallSign { result.has(call) == @has(call) }
+
+  @slots.stations()
+}
 
 pub spec fn Table.allows(self, length: Int) -> Bool { @lengths.has(length) }
 

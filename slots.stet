@@ -49,6 +49,20 @@ spec fn is_reachable(calls: [u64], shift: HomeShift) -> Bool {
   }
 }
 
+// The number of call signs in the array.
+pub spec fn Slots.size(self) -> Int { occupied(@calls) }
+
+spec fn occupied(calls: [u64]) -> Int { calls.count(packed => packed != vacant) }
+
+pub spec fn Slots.stations(self) -> [CallSign] {
+  claim result.size == @size() and result.all_distinct(call => call)
+  claim every call: CallSign { result.has(call) == @has(call) }
+
+  proof order_leaves_no_twins(@calls)
+
+  calls_in(@calls)
+}
+
 // Whether a call sign is anywhere in the array, whether or not a search would find it.
 pub spec fn Slots.has(self, call: CallSign) -> Bool { @calls.has(call.packed) }
 
@@ -66,6 +80,7 @@ spec fn id_beside(calls: [u64], ids: [StationId], packed: u64) -> StationId? {
 // The owner must never put in more call signs than the capacity.
 pub fn Slots.new(capacity: Capacity) -> Slots {
   claim every call: CallSign { not result.has(call) }
+  claim result.size() == 0
 
   // With at least two homes for each station, few are more than a slot from home.
   home_bits = u64(2 * capacity - 1).bit_width()
@@ -112,6 +127,7 @@ pub fn Slots.id_of(self, call: CallSign) -> StationId? {
 pub fn Slots.insert(edit self, call: CallSign, id: StationId) {
   proved require not @has(call)
 
+  claim @size() == (old self).size() + 1
   claim every other: CallSign {
     @stored_id(other) == if other == call { some(id) } else { (old self).stored_id(other) }
   }
@@ -125,6 +141,7 @@ pub fn Slots.insert(edit self, call: CallSign, id: StationId) {
     invariant moving_id == if at == start { id } else { ids[at - 1] }
     invariant is_moved_along(calls, @calls, start, at, call.packed)
     invariant is_moved_along(ids, @ids, start, at, id)
+    invariant occupied(@calls) + Int(moving_call != vacant) == occupied(calls) + 1
 
     moving_call = replace(edit @calls[at], moving_call)
     moving_id = replace(edit @ids[at], moving_id)
@@ -139,6 +156,7 @@ pub fn Slots.insert(edit self, call: CallSign, id: StationId) {
 pub fn Slots.remove(edit self, call: CallSign) {
   proved require @has(call)
 
+  claim @size() == (old self).size() - 1
   claim every other: CallSign {
     @stored_id(other) == if other == call { none } else { (old self).stored_id(other) }
   }
@@ -150,6 +168,7 @@ pub fn Slots.remove(edit self, call: CallSign) {
   while @calls[at + 1] != vacant and home(full_hash(@calls[at + 1]), @home_shift) <= at {
     // The gap has moved from start to here, and each id has stayed beside its call sign.
     invariant is_moved_back(calls, @calls, start, at) and is_moved_back(ids, @ids, start, at)
+    invariant occupied(@calls) == occupied(calls) and @calls[at] != vacant
 
     @calls[at] = @calls[at + 1]
     @ids[at] = @ids[at + 1]

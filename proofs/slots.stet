@@ -9,6 +9,24 @@ proof fn homes_are_in_order(calls: [u64], shift: HomeShift, hash: u64) {
   }
 }
 
+// The call signs in an array, without its vacant slots.
+spec fn calls_in(calls: [u64]) -> [CallSign] {
+  claim result.size == calls.count(packed => 1 <= packed <= max_packed)
+  claim every call: CallSign { result.has(call) == calls.has(call.packed) }
+
+  packed = calls.last() else return []
+  before = calls_in(calls[..calls.size - 1])
+  if 1 <= packed <= max_packed { before + [CallSign { packed }] } else { before }
+}
+
+proof fn order_leaves_no_twins(calls: [u64]) {
+  require is_in_order(calls)
+
+  claim calls_in(calls).all_distinct(call => call)
+
+  if calls.size > 0 { order_leaves_no_twins(calls[..calls.size - 1]) }
+}
+
 // An item has gone in at `start`, and the slots up to `end` hold what was one slot earlier.
 spec fn is_moved_along<T: Exact + Equal>(
   before: [T],
