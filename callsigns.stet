@@ -51,7 +51,7 @@ pub type Table { slots: Slots, roster: Roster, lengths: HashLengths }
     }
   }
 
-  claim @slots.size() == @roster.size
+  claim @slots.size() == @roster.size and @slots.capacity() == @roster.capacity()
 
   claim every pub method {
     @lengths == old @lengths and @capacity() == (old self).capacity()

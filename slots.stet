@@ -10,6 +10,8 @@
 
 part proofs/slots
 
+must not panic
+
 import ./call_sign { CallSign, max_packed }
 import ./short_hash { HashLength, ShortHash, full_hash, full_hashes_differ, start_alike }
 
@@ -27,6 +29,8 @@ pub type Slots { calls: List<u64>, ids: List<StationId>, home_shift: HomeShift }
   claim every packed in @calls { packed <= max_packed }
   claim is_in_order(@calls)
   claim is_reachable(@calls, @home_shift)
+  claim @capacity() >= 1 and @size() <= @capacity()
+  claim @calls[@calls.size - 1] == vacant
 
 type HomeShift = Int where 31 <= it <= 63
 
@@ -48,6 +52,11 @@ spec fn is_reachable(calls: [u64], shift: HomeShift) -> Bool {
     }
   }
 }
+
+// The tail has one slot for each call sign that the array can hold.
+pub spec fn Slots.capacity(self) -> Int { @calls.size - homes(@home_shift) }
+
+spec fn homes(shift: HomeShift) -> Int { 1 << (64 - shift) }
 
 // The number of call signs in the array.
 pub spec fn Slots.size(self) -> Int { occupied(@calls) }
@@ -77,10 +86,9 @@ spec fn id_beside(calls: [u64], ids: [StationId], packed: u64) -> StationId? {
   if calls.find(packed) is some(at) and at < ids.size { ids[at] } else { none }
 }
 
-// The owner must never put in more call signs than the capacity.
 pub fn Slots.new(capacity: Capacity) -> Slots {
   claim every call: CallSign { not result.has(call) }
-  claim result.size() == 0
+  claim result.size() == 0 and result.capacity() == capacity
 
   // With at least two homes for each station, few are more than a slot from home.
   home_bits = u64(2 * capacity - 1).bit_width()
@@ -92,7 +100,11 @@ pub fn Slots.new(capacity: Capacity) -> Slots {
   }
 }
 
-fn home(hash: u64, shift: HomeShift) -> Int { Int(hash >> shift) }
+fn home(hash: u64, shift: HomeShift) -> Int {
+  claim 0 <= result < homes(shift)
+
+  Int(hash >> shift)
+}
 
 // Returns the slot where the call sign with this hash is, or where it belongs.
 fn Slots.position(self, hash: u64) -> Int {
@@ -108,7 +120,7 @@ fn Slots.position(self, hash: u64) -> Int {
   // Most searches end within one step, so that step is taken without a branch to mispredict.
   at += Int(full_hash(@calls[at]) < hash)
   while full_hash(@calls[at]) < hash {
-    invariant home(hash, @home_shift) <= at
+    invariant home(hash, @home_shift) <= at < @calls.size
 
     at += 1
   }
@@ -125,9 +137,9 @@ pub fn Slots.id_of(self, call: CallSign) -> StationId? {
 
 // Adds a call sign that isn't here yet, and moves those after it along, up to the next vacant slot.
 pub fn Slots.insert(edit self, call: CallSign, id: StationId) {
-  proved require not @has(call)
+  proved require not @has(call) and @size() < @capacity()
 
-  claim @size() == (old self).size() + 1
+  claim @size() == (old self).size() + 1 and @capacity() == (old self).capacity()
   claim every other: CallSign {
     @stored_id(other) == if other == call { some(id) } else { (old self).stored_id(other) }
   }
@@ -136,7 +148,9 @@ pub fn Slots.insert(edit self, call: CallSign, id: StationId) {
   spec start = at
   spec calls = @calls
   spec ids = @ids
+  proof tail_has_room(calls, @home_shift)
   while moving_call != vacant {
+    invariant at < calls.size and (moving_call == vacant or at < calls.size - 1)
     invariant moving_call == if at == start { call.packed } else { calls[at - 1] }
     invariant moving_id == if at == start { id } else { ids[at - 1] }
     invariant is_moved_along(calls, @calls, start, at, call.packed)
@@ -156,7 +170,7 @@ pub fn Slots.insert(edit self, call: CallSign, id: StationId) {
 pub fn Slots.remove(edit self, call: CallSign) {
   proved require @has(call)
 
-  claim @size() == (old self).size() - 1
+  claim @size() == (old self).size() - 1 and @capacity() == (old self).capacity()
   claim every other: CallSign {
     @stored_id(other) == if other == call { none } else { (old self).stored_id(other) }
   }
@@ -248,7 +262,8 @@ fn shared_bits(hash: u64, neighbor: u64) -> Int {
 // The call signs that fit a short hash, in order of their full hashes. They're read from the array
 // one at a time, so there can be any number of them.
 pub type Candidates { calls: [u64], at: Int, last_home: Int, high: u64 }
-  claim @at >= 0 and every packed in @calls { packed <= max_packed }
+  claim 0 <= @at < @calls.size and @last_home < @calls.size and @calls[@calls.size - 1] == vacant
+  claim every packed in @calls { packed <= max_packed }
   claim is_in_order(@calls)
 
   // After the last home, a vacant slot has no candidate beyond it.

@@ -27,6 +27,22 @@ proof fn order_leaves_no_twins(calls: [u64]) {
   if calls.size > 0 { order_leaves_no_twins(calls[..calls.size - 1]) }
 }
 
+// Until the array is full, its last two slots are vacant. A call sign in either would have an
+// unbroken run of others between it and its home, and there aren't enough for that.
+proof fn tail_has_room(calls: [u64], shift: HomeShift) {
+  require is_reachable(calls, shift), occupied(calls) < calls.size - homes(shift)
+
+  claim calls[calls.size - 2] == vacant
+
+  if calls[calls.size - 2] != vacant { run_is_counted(calls, homes(shift) - 1, calls.size - 1) }
+}
+
+proof fn run_is_counted(calls: [u64], from: Int, to: Int) {
+  require 0 <= from <= to <= calls.size, every i in from..to { calls[i] != vacant }
+
+  claim occupied(calls) >= to - from
+}
+
 // An item has gone in at `start`, and the slots up to `end` hold what was one slot earlier.
 spec fn is_moved_along<T: Exact + Equal>(
   before: [T],
