@@ -100,6 +100,9 @@ pub fn Table.conversations(self, call: CallSign) -> Int {
 pub fn Table.hear(edit self, call: CallSign) -> CallSign? fails Full {
   claim if succeeds { @has_taken_in(old self, call, result) } else { identical(self, old self) }
   claim if (old self).has_room_for(call) { succeeds and result is none }
+  claim fails == (not (old self).has_room_for(call) and (old self).is_everyone_talking())
+  claim if succeeds { @has_just_heard(old self, call) }
+  claim if succeeds and result is some(gone) { (old self).is_unheard_for_longest(gone) }
   claim every other: CallSign {
     @conversation_count(other) == (old self).conversation_count(other)
   }
@@ -117,6 +120,9 @@ pub fn Table.hear(edit self, call: CallSign) -> CallSign? fails Full {
 pub fn Table.begin_conversation(edit self, call: CallSign) -> CallSign? fails Full {
   claim if succeeds { @has_taken_in(old self, call, result) } else { identical(self, old self) }
   claim if (old self).has_room_for(call) { succeeds and result is none }
+  claim fails == (not (old self).has_room_for(call) and (old self).is_everyone_talking())
+  claim if succeeds { @has_just_heard(old self, call) }
+  claim if succeeds and result is some(gone) { (old self).is_unheard_for_longest(gone) }
   claim if succeeds { @counts_differ(old self, call, 1) }
   claim every other: CallSign {
     if (old self).conversation_count(other) > 0 { @has(other) }
@@ -134,6 +140,12 @@ pub fn Table.end_conversation(edit self, call: CallSign) fails NotInConversation
   claim succeeds == ((old self).conversation_count(call) > 0)
   claim if succeeds { @counts_differ(old self, call, -1) } else { identical(self, old self) }
   claim every other: CallSign { @has(other) == (old self).has(other) }
+  claim if succeeds and @conversation_count(call) == 0 {
+    @has_just_heard(old self, call)
+  } else {
+    every other: CallSign { @last_heard(other) == (old self).last_heard(other) }
+  }
+
   claim never allocates
 
   id = @slots.id_of(call) else fail NotInConversation { call }
@@ -151,6 +163,9 @@ fn Table.remember(edit self, call: CallSign) -> Remembered {
   }
 
   claim if (old self).has_room_for(call) { succeeds and result.dropped is none }
+  claim fails == (not (old self).has_room_for(call) and (old self).is_everyone_talking())
+  claim if succeeds { @has_just_heard(old self, call) }
+  claim if succeeds and result.dropped is some(gone) { (old self).is_unheard_for_longest(gone) }
   claim @counts_differ(old self, call, 0)
 
   if @slots.id_of(call) is some(known) {
@@ -259,6 +274,35 @@ pub spec fn Table.conversation_count(self, call: CallSign) -> Int {
 
 // Whether a station can be heard without dropping another.
 pub spec fn Table.has_room_for(self, call: CallSign) -> Bool { @has(call) or @size() < @capacity() }
+
+pub spec fn Table.is_everyone_talking(self) -> Bool {
+  every call: CallSign {
+    if @has(call) { @conversation_count(call) > 0 }
+  }
+}
+
+// When a remembered station was last heard. The numbers only say which came first.
+pub spec fn Table.last_heard(self, call: CallSign) -> Int {
+  if @slots.stored_id(call) is some(id) { @roster.last_heard(id) } else { 0 }
+}
+
+// This station has been heard later than all the others, and none of them has changed its place.
+pub spec fn Table.has_just_heard(self, before: Table, call: CallSign) -> Bool {
+  every other: CallSign {
+    if other != call and @has(other) {
+      @last_heard(other) == before.last_heard(other) and @last_heard(other) < @last_heard(call)
+    }
+  }
+}
+
+// This station is in no conversation, and every other that's in none has been heard since.
+pub spec fn Table.is_unheard_for_longest(self, call: CallSign) -> Bool {
+  @conversation_count(call) == 0 and every other: CallSign {
+    if other != call and @has(other) and @conversation_count(other) == 0 {
+      @last_heard(call) < @last_heard(other)
+    }
+  }
+}
 
 // The table has this station, and all that it had before except the one that was dropped.
 pub spec fn Table.has_taken_in(self, before: Table, call: CallSign, dropped: CallSign?) -> Bool {

@@ -12,12 +12,32 @@ type Entry { packed: u64, conversations: Size, older: StationId, newer: StationI
 // This entry is no station. It closes the ring, coming after the newest and before the oldest.
 const anchor: StationId = 0
 
+// When each entry was last heard, by a count that only goes up. Only the proofs keep this.
+spec data Times { latest: Int, of: List<Int> }
+
 // The entries from 1 to size are in use.
-pub type Roster { entries: List<Entry>, pub readonly size: Size } where size < entries.size
+pub type Roster { entries: List<Entry>, pub readonly size: Size, times: ProofOnly<Times> }
+  where size < entries.size
   claim @entries[anchor].conversations == 0
   claim every id in @size + 1..@entries.size { @entries[id].conversations == 0 }
   claim every id in 0..=@size {
     if @is_linked(id) { @has_sound_links(id) }
+  }
+
+  // The anchor's time is the earliest, and no two entries have the same.
+  claim @times.of.size == @entries.size and @times.of[anchor] == 0 and @times.latest >= 0
+  claim every id in 1..=@size { 0 < @times.of[id] <= @times.latest }
+  claim every a in 0..=@size {
+    every b in 0..a { @times.of[a] != @times.of[b] }
+  }
+
+  // The ring is in order of time, and leaves out nobody who isn't in a conversation.
+  claim every a in 0..=@size {
+    every b in 0..=@size {
+      if @is_linked(a) and @is_linked(b) and @times.of[a] < @times.of[b] {
+        @times.of[a] < @last_heard(@entries[a].newer) <= @times.of[b]
+      }
+    }
   }
 
 spec fn Roster.is_linked(self, id: Int) -> Bool {
@@ -45,11 +65,35 @@ pub spec fn Roster.station(self, id: Int) -> Station {
   Station { packed: @entries[id].packed, conversations: @entries[id].conversations }
 }
 
+pub spec fn Roster.last_heard(self, id: Int) -> Int { @times.of.get(id) else 0 }
+
+// This entry has been heard later than any other, and no other's time has changed.
+pub spec fn Roster.has_just_heard(self, before: Roster, heard: Int) -> Bool {
+  every id: StationId {
+    (if before.is_in_use(id) { @last_heard(heard) > before.last_heard(id) })
+      and (id == heard or @last_heard(id) == before.last_heard(id))
+  }
+}
+
+pub spec fn Roster.has_same_times(self, before: Roster) -> Bool {
+  every id: StationId { @last_heard(id) == before.last_heard(id) }
+}
+
+spec fn Times.after_hearing(self, id: Int) -> Times {
+  require 0 <= id < @of.size
+
+  Times { latest: @latest + 1, of: @of.with_item_at(id, @latest + 1) }
+}
+
 pub fn Roster.new(capacity: Capacity) -> Roster {
   claim result.size == 0 and result.capacity() == capacity
 
   unused = Entry { packed: 0, conversations: 0, older: anchor, newer: anchor }
-  Roster { entries: List.filled(capacity + 1, unused), size: 0 }
+  Roster {
+    entries: List.filled(capacity + 1, unused),
+    size: 0,
+    times: proof_only(Times { latest: 0, of: range_list(0, capacity + 1).map(_ => 0) }),
+  }
 }
 
 pub fn Roster.capacity(self) -> Int { @entries.size - 1 }
@@ -61,11 +105,13 @@ pub fn Roster.add(edit self, call: CallSign) -> StationId {
   claim result == @size and @size == old @size + 1
   claim @station(result) == Station { packed: call.packed, conversations: 0 }
     and @is_same_except(old self, result)
+  claim @has_just_heard(old self, result)
 
   @size += 1
   id = StationId(@size)
   @entries[id].packed = call.packed
   link_as_newest(edit @entries, id)
+  @times = proof_only(@times.after_hearing(id))
   id
 }
 
@@ -78,8 +124,16 @@ pub fn Roster.replace_oldest(edit self, call: CallSign) -> (StationId, CallSign)
       and (old self).station(reused) == Station { packed: before.packed, conversations: 0 }
       and @station(reused) == Station { packed: call.packed, conversations: 0 }
       and @is_same_except(old self, reused)
+      and @has_just_heard(old self, reused)
   } else {
     identical(self, old self)
+  }
+
+  claim every id: StationId {
+    if (old self).is_in_use(id) and (old self).station(id).conversations == 0 {
+      result is some((reused, _))
+        and (id == reused or (old self).last_heard(reused) < (old self).last_heard(id))
+    }
   }
 
   id = @entries[anchor].newer
@@ -93,10 +147,14 @@ pub fn Roster.mark_heard(edit self, id: StationId) {
   proved require @is_in_use(id)
 
   claim @size == old @size and @is_same_except(old self, anchor)
+  claim @has_just_heard(old self, id)
 
-  if @conversations(id) > 0 { return }
-  unlink(edit @entries, id)
-  link_as_newest(edit @entries, id)
+  if @conversations(id) == 0 {
+    unlink(edit @entries, id)
+    link_as_newest(edit @entries, id)
+  }
+
+  @times = proof_only(@times.after_hearing(id))
 }
 
 pub fn Roster.conversations(self, id: StationId) -> Size { @entries[id].conversations }
@@ -107,6 +165,7 @@ pub fn Roster.begin_conversation(edit self, id: StationId) {
   claim @size == old @size and @is_same_except(old self, id)
   claim @station(id).packed == (old self).station(id).packed
   claim @station(id).conversations == (old self).station(id).conversations + 1
+  claim @has_same_times(old self)
 
   if @conversations(id) == 0 { unlink(edit @entries, id) }
   @entries[id].conversations += 1
@@ -118,9 +177,17 @@ pub fn Roster.end_conversation(edit self, id: StationId) {
   claim @size == old @size and @is_same_except(old self, id)
   claim @station(id).packed == (old self).station(id).packed
   claim @station(id).conversations == (old self).station(id).conversations - 1
+  claim if @station(id).conversations == 0 {
+    @has_just_heard(old self, id)
+  } else {
+    @has_same_times(old self)
+  }
 
   @entries[id].conversations -= 1
-  if @entries[id].conversations == 0 { link_as_newest(edit @entries, id) }
+  if @entries[id].conversations == 0 {
+    link_as_newest(edit @entries, id)
+    @times = proof_only(@times.after_hearing(id))
+  }
 }
 
 pub spec fn Roster.is_same_except(self, before: Roster, changed: Int) -> Bool {
