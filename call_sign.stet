@@ -32,6 +32,8 @@ pub fn CallSign.parse(text: [u8]) -> CallSign fails InvalidCallSign {
     == (1 <= text.size <= 12 and text.all(c => c.is_letter() or c.is_digit() or c == '/'))
   claim if succeeds { spelling(result.packed) == text.map(c => c.upper_ascii()) }
   claim never allocates
+  claim never panics
+  claim terminates
 
   if text.is_empty() { fail :empty }
   if text.size > max_characters { fail :too_long }
@@ -49,6 +51,7 @@ pub fn CallSign.parse(text: [u8]) -> CallSign fails InvalidCallSign {
 pub fn CallSign.from_packed(packed: u64) -> CallSign? {
   claim (result is not none) == (1 <= spelling(packed).size <= 12)
   claim if result is some(call) { call.packed == packed }
+  claim never panics
 
   if 1 <= packed <= max_packed { CallSign { packed } } else { none }
 }
@@ -56,6 +59,8 @@ pub fn CallSign.from_packed(packed: u64) -> CallSign? {
 pub CallSign is Shown {
   fn text(self) -> Text {
     claim result.bytes == spelling(@packed)
+    claim never panics
+    claim terminates
 
     var characters = List<u8>(), rest = @packed
     while rest > 0 {

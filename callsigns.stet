@@ -3,6 +3,9 @@
 
 pub module
 
+// Anyone on the air can choose the call signs and the hashes. This covers the imported modules too.
+must only panic explicitly
+
 import ./call_sign
 import ./hash_lengths { HashLengths }
 import ./roster { Roster }
@@ -64,6 +67,8 @@ pub fn Table.new(capacity: Capacity, lengths: [HashLength]) -> Table {
   claim every call: CallSign { not result.has(call) }
   claim result.size() == 0 and result.capacity() == capacity
   claim every length in 1..=64 { result.allows(length) == lengths.has(length) }
+  claim never panics
+  claim terminates
 
   Table { slots: Slots(capacity), roster: Roster(capacity), lengths: HashLengths.of(lengths) }
 }
@@ -75,6 +80,8 @@ pub fn Table.capacity(self) -> Int { @roster.capacity() }
 pub fn Table.size(self) -> Int {
   claim result == @stations().size and result <= @capacity()
   claim never allocates
+  claim never panics
+  claim terminates
 
   @roster.size
 }
@@ -82,6 +89,8 @@ pub fn Table.size(self) -> Int {
 pub fn Table.remembers(self, call: CallSign) -> Bool {
   claim result == @has(call)
   claim never allocates
+  claim never panics
+  claim terminates
 
   @slots.id_of(call) is not none
 }
@@ -90,6 +99,8 @@ pub fn Table.remembers(self, call: CallSign) -> Bool {
 pub fn Table.conversations(self, call: CallSign) -> Int {
   claim result == @conversation_count(call)
   claim never allocates
+  claim never panics
+  claim terminates
 
   id = @slots.id_of(call) else return 0
   @roster.conversations(id)
@@ -112,6 +123,8 @@ pub fn Table.hear(edit self, call: CallSign) -> CallSign? fails Full {
   }
 
   claim never allocates
+  claim never panics
+  claim terminates
 
   @remember(call).dropped
 }
@@ -129,6 +142,8 @@ pub fn Table.begin_conversation(edit self, call: CallSign) -> CallSign? fails Fu
   }
 
   claim never allocates
+  claim never panics except [roster.too_many_conversations]
+  claim terminates
 
   Remembered { id, dropped } = @remember(call)
   @roster.begin_conversation(id)
@@ -147,6 +162,8 @@ pub fn Table.end_conversation(edit self, call: CallSign) fails NotInConversation
   }
 
   claim never allocates
+  claim never panics
+  claim terminates
 
   id = @slots.id_of(call) else fail NotInConversation { call }
   if @roster.conversations(id) == 0 { fail NotInConversation { call } }
@@ -205,6 +222,8 @@ pub fn Table.resolve(self, hash: ShortHash) -> Resolution {
   }
 
   claim never allocates
+  claim never panics
+  claim terminates
 
   candidates = @slots.candidates(hash)
   var rest = copy candidates
@@ -234,6 +253,8 @@ pub fn Table.recommend(self, call: CallSign) -> Recommendation {
   }
 
   claim never allocates
+  claim never panics
+  claim terminates
 
   prove every length in 1..=64 {
     @is_ambiguous(call, length) == @slots.is_ambiguous(call, length)

@@ -4,7 +4,7 @@
 // they were last heard, so that hearing a station and finding the oldest both take constant time.
 // A station in a conversation is taken out of the ring, so the search for room never meets it.
 
-import ./call_sign { CallSign }
+import ./call_sign { CallSign, max_packed }
 import ./slots { Capacity, StationId }
 
 type Entry { packed: u64, conversations: Size, older: StationId, newer: StationId }
@@ -18,6 +18,8 @@ spec data Times { latest: Int, of: List<Int> }
 // The entries from 1 to size are in use.
 pub type Roster { entries: List<Entry>, pub readonly size: Size, times: ProofOnly<Times> }
   where size < entries.size
+  claim @entries.size <= 1 << 32
+  claim every id in 1..=@size { 1 <= @entries[id].packed <= max_packed }
   claim @entries[anchor].conversations == 0
   claim every id in @size + 1..@entries.size { @entries[id].conversations == 0 }
   claim every id in 0..=@size {
@@ -157,7 +159,11 @@ pub fn Roster.mark_heard(edit self, id: StationId) {
   @times = proof_only(@times.after_hearing(id))
 }
 
-pub fn Roster.conversations(self, id: StationId) -> Size { @entries[id].conversations }
+pub fn Roster.conversations(self, id: StationId) -> Size {
+  proved require @is_in_use(id)
+
+  @entries[id].conversations
+}
 
 pub fn Roster.begin_conversation(edit self, id: StationId) {
   proved require @is_in_use(id)
@@ -167,9 +173,12 @@ pub fn Roster.begin_conversation(edit self, id: StationId) {
   claim @station(id).conversations == (old self).station(id).conversations + 1
   claim @has_same_times(old self)
 
-  if @conversations(id) == 0 { unlink(edit @entries, id) }
-  @entries[id].conversations += 1
+  count = @conversations(id)
+  if count == 0 { unlink(edit @entries, id) }
+  @entries[id].conversations = Size.of(count + 1) else too_many_conversations()
 }
+
+pub fn too_many_conversations() -> never { panic("a station is in more than 2^56 conversations") }
 
 pub fn Roster.end_conversation(edit self, id: StationId) {
   proved require @station(id).conversations > 0
@@ -196,12 +205,16 @@ pub spec fn Roster.is_same_except(self, before: Roster, changed: Int) -> Bool {
 }
 
 fn unlink(edit entries: [Entry], id: StationId) {
+  proved require id < entries.size and max(entries[id].older, entries[id].newer) < entries.size
+
   Entry { older, newer, .. } = entries[id]
   entries[older].newer = newer
   entries[newer].older = older
 }
 
 fn link_as_newest(edit entries: [Entry], id: StationId) {
+  proved require id < entries.size and entries[anchor].older < entries.size
+
   newest = entries[anchor].older
   entries[id].older = newest
   entries[id].newer = anchor

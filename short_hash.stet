@@ -2,6 +2,8 @@
 
 import ./call_sign { CallSign }
 
+must not panic
+
 // 2^64 divided by the golden ratio. It's odd, so no two call signs have the same full hash.
 const multiplier: u64 = 0x9e37_79b9_7f4a_7c15
 

@@ -300,6 +300,7 @@ pub Candidates is Iterator {
     }
 
     claim never allocates
+    claim terminates
 
     // A hash with few bits has several homes, and any of them may be vacant.
     while @at < @last_home and @calls[@at] == vacant { @at += 1 }
