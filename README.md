@@ -66,6 +66,14 @@ These are nanoseconds for each call on a full table, from bench/main.stet on one
 | 100,000 | 20 to 50 | 50 | 70 |
 | 3,000,000 | 100 | 250 | 300 |
 
+**A nearly empty table is slower at short lengths,** since `resolve` and `recommend` cross every vacant slot that belongs to the hash. For `recommend`, that's the hash at the shortest allowed length. The time grows with the capacity and halves with each bit, so don't make a table far larger than you need. These are for either call, with one station remembered.
+
+| Room for | 1 bit | 4 bits | 10 bits | 22 bits |
+|-:|-:|-:|-:|-:|
+| 1,000 | 400 ns | 50 ns | 5 ns | 5 ns |
+| 100,000 | 50 µs | 6 µs | 120 ns | 5 ns |
+| 3,000,000 | 1.6 ms | 200 to 300 µs | 3 to 7 µs | 5 ns |
+
 The hash is public, so someone could send call signs that all collide. The answers stay right, but a call then takes time in proportion to the capacity: about 2 microseconds for 1,000 stations.
 
 ## What's proved

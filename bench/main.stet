@@ -1,4 +1,4 @@
-// Times each of the table's calls, on a table that's full.
+// Times each of the table's calls, on a table that's full, and lookups on one that's nearly empty.
 import callsigns { CallSign, ShortHash, Table }
 import random
 
@@ -24,7 +24,25 @@ fn time<E>(name: Str, calls: [CallSign], action: fn(CallSign) -> Bool fails E) f
   var count = 0
   for call in calls { count += Int(action(call)) }
   nanoseconds = (Clock.monotonic() - start).float_seconds() * 1e9 / F64(calls.size)
-  Console.print("  {name.pad_end(20)}{nanoseconds.to_fixed(1).pad_start(7)} ns  ({count} true)")
+  Console.print("  {name.pad_end(20)}{nanoseconds.to_fixed(1).pad_start(10)} ns  ({count} true)")
+}
+
+// With one station in a large table, a lookup crosses all the vacant slots that belong to its hash.
+fn time_nearly_empty(capacity: Int) {
+  Console.print("1 station, with room for {capacity.with_commas()}")
+  only = station(0)
+  for length in [1, 4, 10, 22] {
+    var table = Table(capacity, [length])
+    _ = table.hear(only)
+    calls = List.filled(1000, only)
+    time(
+      "resolve {length} bits",
+      calls,
+      call => table.resolve(ShortHash.of(call, length)) is :station(_),
+    )
+
+    time("recommend {length} bits", calls, call => table.recommend(call) is :hash(_))
+  }
 }
 
 fn main() {
@@ -48,4 +66,6 @@ fn main() {
     newcomers = List.filled_by(calls_per_case, n => station(capacity + n))
     time("hear and drop", newcomers, call => table.hear(call) is not none)
   }
+
+  for capacity in [1000, 100_000, 3_000_000] { time_nearly_empty(capacity) }
 }
