@@ -10,6 +10,13 @@ test packed {
   "////////////" => max_packed
 }
 
+// The claims take the alphabet from the code, so they'd still hold if two letters changed places.
+test "each character has the number that README.md gives it" {
+  for at, character in "0123456789ABCDEFGHIJKLMNOPQRSTUVWXYZ/".bytes {
+    expect CallSign.parse([character]).packed == u64(at + 1)
+  }
+}
+
 test "a call sign reads back in capitals" {
   text = each("K1ABC", "pj4/K1abc", "VP2E/W1ABC/P", "RAEM", "0", "000000000000")
   expect CallSign.parse(text).text() == text.upper_ascii()
@@ -21,6 +28,13 @@ test "what isn't a call sign is refused, with the reason" {
   expect CallSign.parse(" K1ABC") fails :bad_character(0)
   expect CallSign.parse("K1ABC-7") fails :bad_character(5)
   expect CallSign.parse("DØX") fails :bad_character(1)
+}
+
+test "a refusal says what's wrong" {
+  expect "{InvalidCallSign.empty}" == "the call sign is empty"
+  expect "{InvalidCallSign.too_long}" == "the call sign has more than 12 characters"
+  expect "{InvalidCallSign.bad_character(5)}"
+    == "byte 5 of the call sign isn't a letter, a digit or a slash"
 }
 
 test "every packed number is one call sign" (call: CallSign) {

@@ -102,7 +102,12 @@ test "a conversation that never began can't be ended" {
   station = call(each("K1ABC", "W9XYZ"))
   var table = Table(2, usual_lengths)
   _ = table.hear(call("K1ABC"))
-  expect table.end_conversation(station) fails NotInConversation { .. }
+  expect table.end_conversation(station) fails NotInConversation(e) and e.call == station
+}
+
+test "a refusal says what's wrong" {
+  expect "{Full {}}" == "the table is full, and every station in it is in a conversation"
+  expect "{NotInConversation { call: call("k1abc") }}" == "K1ABC isn't in a conversation"
 }
 
 fn expect_same_recommendation(table: Table, model: Model, station: CallSign) {
