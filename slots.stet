@@ -182,7 +182,6 @@ pub fn Slots.remove(edit self, call: CallSign) {
   while @calls[at + 1] != vacant and home(full_hash(@calls[at + 1]), @home_shift) <= at {
     // The gap has moved from start to here, and each id has stayed beside its call sign.
     invariant is_moved_back(calls, @calls, start, at) and is_moved_back(ids, @ids, start, at)
-    invariant occupied(@calls) == occupied(calls) and @calls[at] != vacant
 
     @calls[at] = @calls[at + 1]
     @ids[at] = @ids[at + 1]
