@@ -143,6 +143,7 @@ pub fn Table.begin_conversation(edit self, call: CallSign) -> CallSign? fails Fu
 
   claim never allocates
   claim never panics except [roster.too_many_conversations]
+  claim before roster.too_many_conversations() { (old self).conversation_count(call) == 1 << 56 }
   claim terminates
 
   Remembered { id, dropped } = @remember(call)
