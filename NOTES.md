@@ -6,6 +6,7 @@
 - **What should be recommended for a station that isn't remembered?** Here, to send the call sign in full, since there's no sign that anyone has heard it. That goes for the sender's own call sign too.
 - **When is a conversation active?** Here, from the caller's `begin_conversation` to its `end_conversation`, with no timeout. If every station is in one, a newcomer is refused.
 - **Which hash, and which lengths?** SPEC.md names neither. The hash is this package's own, and the caller lists the lengths that its mode allows.
+- **Does the stretch that's scanned have to be short in a nearly empty table too?** Here it's all the slots that belong to the hash, so a few bits in a very large table take microseconds or more. README.md has the times. Skipping vacant slots would need a second structure beside the one array.
 
 ## Rules that must always hold
 1. A hash that fits several remembered stations is never presented as one of them. I'm shown all of them, and nobody else.
@@ -14,3 +15,5 @@
 4. A station in an active conversation is never dropped to make room.
 5. A call sign comes back as it was heard, and two different call signs are never taken for one.
 6. A table takes no more memory after it's made.
+7. Room is made only when the table is full, by dropping the station that has gone unheard for longest, of those in no conversation. A newcomer is refused only if there's no such station.
+8. Nothing that's sent on the air can make a call panic or hang.
