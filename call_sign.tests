@@ -30,6 +30,11 @@ test "what isn't a call sign is refused, with the reason" {
   expect CallSign.parse("DØX") fails :bad_character(1)
 }
 
+// Operators often write a zero as Ø, which takes two bytes.
+test "twelve characters aren't called too long, whichever they are" {
+  expect CallSign.parse("VP2E/WØABC/P") fails :bad_character(6)
+}
+
 test "a refusal says what's wrong" {
   expect "{InvalidCallSign.empty}" == "the call sign is empty"
   expect "{InvalidCallSign.too_long}" == "the call sign has more than 12 characters"
