@@ -28,9 +28,15 @@ InvalidCallSign is Shown {
 
 // Reads a call sign such as "K1ABC" or "pj4/k1abc". Small letters count as capitals.
 pub fn CallSign.parse(text: [u8]) -> CallSign fails InvalidCallSign {
-  claim succeeds
-    == (1 <= text.size <= 12 and text.all(c => c.is_letter() or c.is_digit() or c == '/'))
+  claim succeeds == (1 <= text.size <= 12 and text.all(c => is_allowed(c)))
   claim if succeeds { spelling(result.packed) == text.map(c => c.upper_ascii()) }
+
+  // The reason for a refusal is true. Other characters may take several bytes, so they can't count
+  // toward the length.
+  claim if fails :empty { text.is_empty() }
+  claim if fails :too_long { text.count(c => is_allowed(c)) > 12 }
+  claim if fails :bad_character(at) { text.find_where(c => not is_allowed(c)) == at }
+
   claim never allocates
   claim never panics
   claim terminates
@@ -82,6 +88,10 @@ fn digit_of(character: u8) -> u8? {
     '/' => 37
     else => none
   }
+}
+
+spec fn is_allowed(character: u8) -> Bool {
+  character.is_letter() or character.is_digit() or character == '/'
 }
 
 // The characters that a packed number stands for.
