@@ -42,11 +42,11 @@ pub fn CallSign.parse(text: [u8]) -> CallSign fails InvalidCallSign {
   claim terminates
 
   if text.is_empty() { fail :empty }
-  if text.size > max_characters { fail :too_long }
 
   var packed: u64 = 0
   for at, character in text {
     digit = digit_of(character) else fail :bad_character(at)
+    if at == max_characters { fail :too_long }
     packed = packed * radix + u64(digit)
   }
 
