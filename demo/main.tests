@@ -5,6 +5,7 @@ test "the demo shows a collision, a longer hash and a conversation that outlasts
   code = with Console = edit stdout, Log = FakeLog.new() { main() }
   expect code == 0
   expect stdout.out.utf8_lossy().lines() == [
+    "send K1ABC in full",
     "send K1ABC as 136 in 10 bits",
     "heard G4AHA",
     "received 136 in 10 bits, which is one of K1ABC, G4AHA",
