@@ -1,10 +1,31 @@
 import system { FakeLog, FakeStdout }
 
-test "the demo shows a collision, a longer hash and a conversation that outlasts newcomers" {
+fn transcript() -> Text {
   var stdout = FakeStdout.new()
   code = with Console = edit stdout, Log = FakeLog.new() { main() }
   expect code == 0
-  expect stdout.out.utf8_lossy().lines() == [
+  stdout.out.utf8_lossy()
+}
+
+// A listener can only resolve the hash of a call sign that it has heard.
+test "no call sign is sent as a hash before it has been on the air in full" {
+  var on_the_air = Set<Text>(), hashes_sent = 0
+  for line in transcript().lines() {
+    match line.words().list() {
+      ["heard", call] | ["send", call, "in", "full"] => on_the_air.add(call)
+      ["send", call, "as", ..] => {
+        expect on_the_air.has(call)
+        hashes_sent += 1
+      }
+      else => {}
+    }
+  }
+
+  expect hashes_sent > 0
+}
+
+test "the demo shows a collision, a longer hash and a conversation that outlasts newcomers" {
+  expect transcript().lines() == [
     "send K1ABC in full",
     "send K1ABC as 136 in 10 bits",
     "heard G4AHA",
