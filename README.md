@@ -11,8 +11,11 @@ fn main() {
   // Remember up to 1,000 stations, for a mode that can send 10, 12 or 22 bits.
   var table = Table(1000, [10, 12, 22])
 
-  // A conversation that never ends keeps our own call sign in the table.
+  // Nobody can resolve our hash until they've heard our call sign in full.
   me = CallSign.parse("K1ABC")
+  Console.print("send {me} in full")
+
+  // From then on, a conversation that never ends keeps it in the table.
   _ = table.begin_conversation(me)
   _ = table.hear(CallSign.parse("G4AHA"))
 
@@ -31,6 +34,7 @@ fn main() {
 }
 ```
 ```text
+send K1ABC in full
 send 544 in 12 bits
 it may be K1ABC
 it may be G4AHA
@@ -50,7 +54,7 @@ demo/main.stet is a longer example. Build it with `stet build demo/main.stet -o 
 | `call.packed`, `CallSign.from_packed(n)` | Convert to and from a u64. |
 | `ShortHash.of(call, length)`, `ShortHash.from_bits(length, value)` | Make a hash from a call sign, or from bits that were received. |
 
-A table knows only what it remembers. A station that it never heard, or has dropped, may have the same hash as one that it gives you, and a distant receiver may remember other stations than you do.
+A table knows only what it remembers. A station that it never heard, or has dropped, may have the same hash as one that it gives you, and a distant receiver may remember other stations than you do. `recommend` gives a hash for any call sign that's in the table, so put your own there only once you've sent it in full, and send it in full again now and then for those who missed it.
 
 ## The hash
 To pack a call sign, start from 0, and for each character multiply by 37 and add its position in `0123456789ABCDEFGHIJKLMNOPQRSTUVWXYZ/`, counting from 1. The full hash is `packed * 0x9E3779B97F4A7C15 - 1` modulo 2^64, and a short hash is its top bits. K1ABC packs to 39474203, and its 10-bit hash is 136.

@@ -28,8 +28,11 @@ fn send(table: Table, call: CallSign) {
 fn main() {
   var table = Table(3, [10, 12, 22])
 
-  // Our own call sign stays for good, as a conversation that never ends.
+  // Nobody has heard our call sign yet, so it goes in full.
   me = CallSign.parse("K1ABC")
+  send(table, me)
+
+  // From then on it stays for good, as a conversation that never ends.
   _ = table.begin_conversation(me)
   send(table, me)
 
