@@ -82,7 +82,7 @@ The hash is public, so someone could send call signs that all collide. The answe
 
 ## What's proved
 These hold for every table, and whichever call signs and hashes arrive.
-- `ShortHash.from_bits` accepts exactly the lengths from 1 to 64 and the values that fit them, and changes neither. A call sign's hash is the one described above, given its packed number, and no two call signs have the same full hash.
+- `ShortHash.from_bits` accepts exactly the lengths from 1 to 64 and the values that fit them, and changes neither. A call sign's packed number and its hash are the ones described above, and no two call signs have the same full hash.
 - `resolve` gives one station only if it's the one remembered station that fits the hash, and `:unknown` only if none fits. Otherwise the candidates are exactly those that fit, each given once, and there are at least two.
 - A recommended hash has an allowed length and fits that remembered station alone, and every shorter allowed length fits another too. A remembered call sign is sent in full only if every allowed length does.
 - A receiver who remembers a call sign never resolves the hash that was recommended for it to another station, or to nobody. If it remembers nobody that the sender doesn't, it gets that one station (proved.stet).
@@ -90,7 +90,7 @@ These hold for every table, and whichever call signs and hashes arrive.
 - A station that's heard is remembered, unless the call fails and changes nothing. Nobody is dropped but the station that's returned, and nobody is dropped or refused while `size()` is below `capacity()`. `size()` is the number of stations remembered, and is never above `capacity()`.
 - The station dropped is the one unheard for longest, of those in no conversation. Beginning a conversation counts as hearing a station, and so does ending its last one.
 - `Full` happens exactly when the station is new, the table is at its capacity, and every station in it is in a conversation.
-- `CallSign.parse` accepts exactly the texts described above, and a call sign prints as it was read, in capitals. `CallSign.from_packed` accepts exactly the numbers that spell 1 to 12 characters, and doesn't change them.
+- `CallSign.parse` accepts exactly the texts described above, and a call sign prints as it was read, in capitals. A refusal gives a true reason, and a bad character that it points to is the first. `CallSign.from_packed` accepts exactly the numbers that spell 1 to 12 characters, and doesn't change them.
 - No scan runs off the array's end. Parsing, hearing, conversations, resolving, taking the next candidate and recommending always finish, never allocate memory and never panic, apart from the limit on conversations below. `from_bits` and `from_packed` never panic either.
 
 The proofs say nothing about how long a call takes, or about running out of memory when a table is made or a call sign is printed.
@@ -102,7 +102,7 @@ Each of these panics. None can be caused by what's received, so long as it comes
 - Beginning a conversation with a station that's already in 2^56 of them.
 
 ## What's only tested
-- That the characters have the numbers given above, and that the hash spreads similar call signs evenly.
-- The order of the candidates, the details that a failure holds, and its message.
+- That the hash spreads similar call signs evenly.
+- The order of the candidates, the call sign that `NotInConversation` holds, and the failures' messages.
 
 The table is also compared with a plain list, on call signs chosen to collide, and test/large.stet turns over three million stations in the built package. The times and sizes above were measured by hand, and no test checks them.

@@ -94,11 +94,12 @@ spec fn is_allowed(character: u8) -> Bool {
   character.is_letter() or character.is_digit() or character == '/'
 }
 
-// The characters that a packed number stands for.
+// The characters that a packed number stands for, as README.md defines them. This shares no
+// constant with the code, so that it can't change with it.
 pub spec fn spelling(packed: Int) -> [u8] {
   if packed <= 0 {
     []
   } else {
-    spelling((packed - 1) / radix) + [alphabet[(packed - 1) % radix]]
+    spelling((packed - 1) / 37) + ["0123456789ABCDEFGHIJKLMNOPQRSTUVWXYZ/"[(packed - 1) % 37]]
   }
 }

@@ -10,7 +10,6 @@ test packed {
   "////////////" => max_packed
 }
 
-// The claims take the alphabet from the code, so they'd still hold if two letters changed places.
 test "each character has the number that README.md gives it" {
   for at, character in "0123456789ABCDEFGHIJKLMNOPQRSTUVWXYZ/".bytes {
     expect CallSign.parse([character]).packed == u64(at + 1)
