@@ -47,7 +47,7 @@ demo/main.stet is a longer example. Build it with `stet build demo/main.stet -o 
 | `hear(call)` | Remembers a call sign that was heard in full. If it needs room, it drops and returns the station that has gone unheard for longest, of those in no conversation. If all are in one, it fails with `Full` and changes nothing. |
 | `begin_conversation(call)` | Does the same, and keeps the station until the conversation ends. A station can be in several, and each has to be ended. |
 | `end_conversation(call)` | Ends one, or fails with `NotInConversation`. After its last, a station counts as just heard. |
-| `resolve(hash)` | Gives `:unknown`, `:station(call)` or `:ambiguous(candidates)`, for a hash of any length from 1 to 64. It doesn't count as hearing anyone. |
+| `resolve(hash)` | Gives `:unknown`, `:station(call)` or `:ambiguous(candidates)`, for a hash of any length from 1 to 64. The first candidate is no likelier than the others. It doesn't count as hearing anyone. |
 | `recommend(call)` | Gives the shortest allowed `:hash(hash)` that fits no other remembered station. Otherwise it gives `:in_full`, with `:not_remembered` or `:ambiguous_at_every_length`. |
 | `remembers(call)`, `conversations(call)`, `size()`, `capacity()` | Say what's in the table. |
 | `CallSign.parse(text)` | Reads 1 to 12 letters, digits and slashes, or fails with `InvalidCallSign`. Small letters count as capitals. |
@@ -83,10 +83,10 @@ The hash is public, so someone could send call signs that all collide. The answe
 ## What's proved
 These hold for every table, and whichever call signs and hashes arrive.
 - `ShortHash.from_bits` accepts exactly the lengths from 1 to 64 and the values that fit them, and changes neither. A call sign's packed number and its hash are the ones described above, and no two call signs have the same full hash.
-- `resolve` gives one station only if it's the one remembered station that fits the hash, and `:unknown` only if none fits. Otherwise the candidates are exactly those that fit, each given once, and there are at least two.
+- `resolve` gives one station only if it's the one remembered station that fits the hash, and `:unknown` only if none fits. Otherwise the candidates are exactly those that fit, each given once in order of full hash, and there are at least two.
 - A recommended hash has an allowed length and fits that remembered station alone, and every shorter allowed length fits another too. A remembered call sign is sent in full only if every allowed length does.
 - A receiver who remembers a call sign never resolves the hash that was recommended for it to another station, or to nobody. If it remembers nobody that the sender doesn't, it gets that one station (proved.stet).
-- A station in a conversation is never dropped, and only beginning or ending one changes its count of conversations.
+- A station in a conversation is never dropped, and only beginning or ending one changes its count of conversations. Ending one fails exactly when the station is in none, and the failure names that station.
 - A station that's heard is remembered, unless the call fails and changes nothing. Nobody is dropped but the station that's returned, and nobody is dropped or refused while `size()` is below `capacity()`. `size()` is the number of stations remembered, and is never above `capacity()`.
 - The station dropped is the one unheard for longest, of those in no conversation. Beginning a conversation counts as hearing a station, and so does ending its last one.
 - `Full` happens exactly when the station is new, the table is at its capacity, and every station in it is in a conversation.
@@ -103,6 +103,6 @@ Each of these panics. None can be caused by what's received, so long as it comes
 
 ## What's only tested
 - That the hash spreads similar call signs evenly.
-- The order of the candidates, the call sign that `NotInConversation` holds, and the failures' messages.
+- The wording of the failures' messages.
 
 The table is also compared with a plain list, on call signs chosen to collide, and test/large.stet turns over three million stations in the built package. The times and sizes above were measured by hand, and no test checks them.

@@ -155,6 +155,7 @@ pub fn Table.begin_conversation(edit self, call: CallSign) -> CallSign? fails Fu
 pub fn Table.end_conversation(edit self, call: CallSign) fails NotInConversation {
   claim succeeds == ((old self).conversation_count(call) > 0)
   claim if succeeds { @counts_differ(old self, call, -1) } else { identical(self, old self) }
+  claim if fails NotInConversation(refusal) { refusal.call == call }
   claim every other: CallSign { @has(other) == (old self).has(other) }
   claim if succeeds and @conversation_count(call) == 0 {
     @has_just_heard(old self, call)

@@ -298,6 +298,13 @@ pub Candidates is Iterator {
       every call: CallSign { not (old self).will_give(call) }
     }
 
+    // They come in order of hash.
+    claim if result is some(given) {
+      every call: CallSign {
+        if @will_give(call) { full_hash(given.packed) < full_hash(call.packed) }
+      }
+    }
+
     claim never allocates
     claim terminates
 
