@@ -91,7 +91,7 @@ These hold for every table, and whichever call signs and hashes arrive.
 - The station dropped is the one unheard for longest, of those in no conversation. Beginning a conversation counts as hearing a station, and so does ending its last one.
 - `Full` happens exactly when the station is new, the table is at its capacity, and every station in it is in a conversation.
 - `CallSign.parse` accepts exactly the texts described above, and a call sign prints as it was read, in capitals. A refusal gives a true reason, and a bad character that it points to is the first. `CallSign.from_packed` accepts exactly the numbers that spell 1 to 12 characters, and doesn't change them.
-- No scan runs off the array's end. Parsing, hearing, conversations, resolving, taking the next candidate and recommending always finish, never allocate memory and never panic, apart from the limit on conversations below. `from_bits` and `from_packed` never panic either.
+- The array has from 3 to 5 slots for each station of the capacity, and no scan runs off its end. Parsing, hearing, conversations, resolving, taking the next candidate and recommending always finish, never allocate memory and never panic, apart from the limit on conversations below. `from_bits` and `from_packed` never panic either.
 
 The proofs say nothing about how long a call takes, or about running out of memory when a table is made or a call sign is printed.
 

@@ -32,6 +32,9 @@ pub type Slots { calls: List<u64>, ids: List<StationId>, home_shift: HomeShift }
   claim @capacity() >= 1 and @size() <= @capacity()
   claim @calls[@calls.size - 1] == vacant
 
+  // Fewer homes would make the scans long, and more would waste memory.
+  claim 2 * @capacity() <= homes(@home_shift) < 4 * @capacity()
+
 type HomeShift = Int where 31 <= it <= 63
 
 spec fn is_in_order(calls: [u64]) -> Bool {
