@@ -102,7 +102,7 @@ Each of these panics. None can be caused by what's received, so long as it comes
 - Beginning a conversation with a station that's already in 2^56 of them.
 
 ## What's only tested
-- That the hash spreads similar call signs evenly.
+- That the hash spreads similar call signs evenly at 10 bits, that they lie close to their slots, and that a lookup at 22 bits doesn't cross a nearly empty array.
 - The wording of the failures' messages.
 
 The table is also compared with a plain list, on call signs chosen to collide, and test/large.stet turns over three million stations in the built package. The times and sizes above were measured by hand, and no test checks them.

@@ -48,3 +48,21 @@ test "every station can have the first home, or the last" {
 
   expect slots.calls.all(packed => packed == vacant)
 }
+
+// A capacity that's a power of two has the fewest homes for each station.
+test "call signs that look alike lie close to their homes" {
+  prefix = each("K1", "DL4")
+  suffix = each("", "/P", "/MM", "/QRP", "/VE3/P")
+  letters = "ABCDEFGHIJKLMNOPQRSTUVWXYZ"
+  capacity = 1 << 14
+  var slots = Slots(capacity)
+  for n in 0..capacity {
+    middle = [letters[n / 676], letters[n / 26 % 26], letters[n % 26]]
+    slots.insert(CallSign.parse(concat([prefix, middle, suffix])), u32(n))
+  }
+
+  // A random hash would seldom put any of them more than 16 slots away.
+  for at, packed in slots.calls {
+    if packed != vacant { expect at - home(full_hash(packed), slots.home_shift) <= 16 }
+  }
+}

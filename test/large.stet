@@ -1,5 +1,5 @@
 // Turns over a table with room for about as many stations as there are hams, and checks every
-// answer against a plain count of each hash.
+// answer against a plain count of each hash. It also checks that lookups only scan a short stretch.
 import callsigns { CallSign, ShortHash, Table }
 
 const capacity = 3_000_000
@@ -12,7 +12,23 @@ fn check(holds: Bool, what: Str) {
   if not holds { panic("{what}") }
 }
 
+// These lookups take a few milliseconds in all, or over half a minute if they cross the array.
+fn check_nearly_empty_table() {
+  var table = Table(capacity, [22])
+  only = station(0)
+  _ = table.hear(only)
+
+  deadline = Clock.monotonic() + 5s
+  for _ in 0..20_000 {
+    :hash(hash) = table.recommend(only) else panic("no hash was recommended")
+    check(table.resolve(hash) is :station(_), "a recommended hash wasn't resolved")
+    check(Clock.monotonic() < deadline, "lookups scan far more than their hash's stretch")
+  }
+}
+
 fn main() {
+  check_nearly_empty_table()
+
   var table = Table(capacity, [10, 22, 64])
   for n in 0..talking { _ = table.begin_conversation(station(n)) }
   for n in talking..2 * capacity {
