@@ -54,13 +54,15 @@ demo/main.stet is a longer example. Build it with `stet build demo/main.stet -o 
 | `call.packed`, `CallSign.from_packed(n)` | Convert to and from a u64. |
 | `ShortHash.of(call, length)`, `ShortHash.from_bits(length, value)` | Make a hash from a call sign, or from bits that were received. |
 
-A table knows only what it remembers. A station that it never heard, or has dropped, may have the same hash as one that it gives you, and a distant receiver may remember other stations than you do. `recommend` gives a hash for any call sign that's in the table, so put your own there only once you've sent it in full, and send it in full again now and then for those who missed it.
+A table knows only what it remembers. A station that it never heard, or has dropped, may have the same hash as one that it gives you, and a distant receiver may remember other stations than you do. **At short lengths that's common.** With 1,000 stations remembered, a stranger's hash resolves to one of them about 38% of the time at 10 bits, 19% at 12 bits and 0.02% at 22 bits.
+
+`recommend` gives a hash for any call sign that's in the table, so put your own there only once you've sent it in full, and send it in full again now and then for those who missed it.
 
 ## The hash
 To pack a call sign, start from 0, and for each character multiply by 37 and add its position in `0123456789ABCDEFGHIJKLMNOPQRSTUVWXYZ/`, counting from 1. The full hash is `packed * 0x9E3779B97F4A7C15 - 1` modulo 2^64, and a short hash is its top bits. K1ABC packs to 39474203, and its 10-bit hash is 136.
 
 ## Speed and memory
-The packed call signs lie in one array, in order of hash, each at or just after the slot that its hash's top bits name. A lookup reads only the stretch that belongs to its hash. A table takes 60 to 84 bytes for each station of its capacity, all when it's made.
+The packed call signs lie in one array, in order of hash, each at or just after the slot that its hash's top bits name. A lookup reads only the stretch that belongs to its hash. A table allocates 60 to 84 bytes for each station of its capacity, all when it's made. Linux supplies those pages only as they're first written, so a large table's resident memory still grows as it fills, and making one doesn't show that the machine can hold it.
 
 These are nanoseconds for each call on a full table, from bench/main.stet on one x86-64 core.
 
@@ -78,7 +80,7 @@ These are nanoseconds for each call on a full table, from bench/main.stet on one
 | 100,000 | 50 µs | 6 µs | 120 ns | 5 ns |
 | 3,000,000 | 1.6 ms | 200 to 300 µs | 3 to 7 µs | 5 ns |
 
-The hash is public, so someone could send call signs that all collide. The answers stay right, but a call then takes time in proportion to the capacity: about 2 microseconds for 1,000 stations.
+The hash is public, so someone could send call signs that all collide. The answers stay right, but a call then takes time in proportion to the capacity: up to 4 µs for 1,000 stations, and 250 µs for 100,000.
 
 ## What's proved
 These hold for every table, and whichever call signs and hashes arrive.
@@ -105,4 +107,4 @@ Each of these panics. None can be caused by what's received, so long as it comes
 - That the hash spreads similar call signs evenly at 10 bits, that they lie close to their slots, and that a lookup at 22 bits doesn't cross a nearly empty array.
 - The wording of the failures' messages.
 
-The table is also compared with a plain list, on call signs chosen to collide, and test/large.stet turns over three million stations in the built package. The times and sizes above were measured by hand, and no test checks them.
+The table is also compared with a plain list, on call signs chosen to collide, and test/large.stet turns over three million stations in the built package. The times, sizes and percentages above were measured by hand, and no test checks them.
