@@ -32,6 +32,34 @@ test "a hash gives one station, the competing ones, or none" {
   expect table.resolve(ShortHash.of(call("W9XYZ"), 10)) is :unknown
 }
 
+test "a table that has just been made knows nobody" {
+  table = Table(3_000_000, usual_lengths)
+  expect table.size() == 0
+  for value in [u64(0), 136, 1023] {
+    expect table.resolve(ShortHash { length: 10, value }) is :unknown
+  }
+
+  for value in [u64(0), 1] {
+    expect table.resolve(ShortHash { length: 1, value }) is :unknown
+  }
+
+  expect table.recommend(call("K1ABC")) == :in_full(:not_remembered)
+}
+
+test "a station that was dropped makes no hash ambiguous" {
+  (first, second) = (call("K1ABC"), call("G4AHA"))
+  shared_hash = ShortHash { length: 10, value: 136 }
+  var table = Table(2, usual_lengths)
+  for station in [first, second] { _ = table.hear(station) }
+  expect table.resolve(shared_hash) is :ambiguous(both) and both.list() == [first, second]
+  expect table.resolve(ShortHash { length: 12, value: 544 }) is :station(found) and found == first
+
+  expect table.hear(call("W9XYZ")) == first
+  expect table.resolve(shared_hash) is :station(left) and left == second
+  expect table.recommend(second) == :hash(shared_hash)
+  expect table.recommend(first) == :in_full(:not_remembered)
+}
+
 test "every candidate is given, even if that's the whole table" {
   value = each(u64(0), 500, 1023)
   calls = calls_starting_with(10, value, 300)
