@@ -1,0 +1,94 @@
+// Makes one table with the capacity that it's given, and checks that all of the table's memory is
+// resident from then on. test/memory.sh runs this.
+import callsigns { CallSign, ShortHash, Table }
+import io
+
+// Room for this script's own code, stack and buffers.
+const slack = 64 * 1024
+
+// Each of a table's three lists may be rounded up to a whole number of 2 MB pages.
+const max_rounding = 3 * (2 << 20)
+
+fn resident_bytes() -> Int {
+  // Linux counts the pages when this is read. The figure in /proc/self/status can lag behind.
+  report = io.read_text("/proc/self/smaps_rollup")
+  line = report.lines().first_where(line => line.starts_with("Rss:")) else panic("no Rss line")
+  1024 * (line.words().get(1)?.to_int() else panic("no number in the Rss line"))
+}
+
+// Distinct call signs of about seven characters.
+fn station(n: Int) -> CallSign { CallSign { packed: u64(3_000_000_000 + n * n) } }
+
+type Failed { what: Text }
+
+Failed is Shown {
+  fn text(self) -> Text { @what }
+}
+
+fn check(holds: Bool, what: Str) {
+  if not holds { fail Failed { what } }
+}
+
+fn check_no_growth(made: Int, after: Str) {
+  growth = resident_bytes() - made
+  check(growth <= slack, "memory had grown by {growth.with_commas()} bytes after {after}")
+}
+
+fn check_table(capacity: Int) {
+  _ = resident_bytes()  // The first reading takes some memory of its own.
+  before = resident_bytes()
+  var table = Table(capacity, [10, 12, 22])
+  made = resident_bytes()
+
+  // These are README.md's figures. The lower one covers memory that no call below happens to use.
+  check(
+    60 * capacity - slack <= made - before <= 84 * capacity + max_rounding,
+    "making the table took {(made - before).with_commas()} bytes",
+  )
+
+  for n in 0..capacity { _ = table.hear(station(n)) }
+  check_no_growth(made, "filling the table")
+
+  talking = min(1000, capacity / 2)
+  for n in 0..talking { _ = table.begin_conversation(station(n)) }
+  for n in capacity..2 * capacity { _ = table.hear(station(n)) }
+  for n in 0..talking {
+    check(is_found(table, station(n)), "a station in a conversation wasn't found")
+    table.end_conversation(station(n))
+  }
+
+  check_no_growth(made, "turning the table over")
+
+  crowd_the_end(edit table, min(capacity, 20_000))
+  check_no_growth(made, "hearing call signs that collide")
+
+  // This also keeps the table from being freed before it's measured.
+  check(table.size() == capacity, "the table isn't full")
+}
+
+// Hears call signs with the very highest hashes. Only those reach far into the array's tail.
+fn crowd_the_end(edit table: Table, count: Int) {
+  inverse_multiplier: u64 = 0xf1de_83e1_9937_733d
+  var hash = u64.max_value(), heard = 0
+  while heard < count {
+    hash -= 1
+    call = CallSign.from_packed((hash + 1) *% inverse_multiplier) else continue
+    _ = table.hear(call)
+    heard += 1
+  }
+}
+
+// Whether a station is found by the hash that's recommended for it, or at 22 bits if there's none.
+fn is_found(table: Table, call: CallSign) -> Bool {
+  hash = if table.recommend(call) is :hash(short) { short } else { ShortHash.of(call, 22) }
+  match table.resolve(hash) {
+    :unknown => false
+    :station(found) => found == call
+    :ambiguous(candidates) => candidates.has(call)
+  }
+}
+
+fn main() {
+  [argument] = Env.args() else panic("give one capacity")
+  check_table(argument.to_int() else panic("the capacity isn't a number"))
+}
