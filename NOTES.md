@@ -8,7 +8,6 @@
 - **When is a conversation active?** Here, from the caller's `begin_conversation` to its `end_conversation`, with no timeout. If every station is in one, a newcomer is refused.
 - **Which hash, and which lengths?** SPEC.md names neither. The hash is this package's own, and the caller lists the lengths that its mode allows. It's one multiplication, so collisions come in patterns. A mix of call signs collides as often as under a random hash, but the 20,280 from K0AA/MM to W9ZZ/MM that start with K, N or W have 699 colliding pairs at 22 bits, where a random hash has 49. A hash that mixes more would change what's sent on the air, so decide before anyone uses this one.
 - **Are 12 characters enough?** No more fit in 64 bits, so a call sign such as VP2E/W1ABC/MM is refused, and has no hash. Its shape isn't checked, so `///` is accepted.
-- **Must a table's memory be resident from the start?** Here it's allocated then, but Linux supplies it as the table fills: from under 15 MB to 170 MB, with room for 3,000,000. Writing to every page first would show a shortage at once, and make an empty table cost as much as a full one.
 - **Does the stretch that's scanned have to be short in a nearly empty table too?** Here it's all the slots that belong to the hash, so a few bits in a very large table take microseconds or more. README.md has the times. Skipping vacant slots would need a second structure beside the one array.
 
 ## Rules that must always hold
@@ -17,6 +16,6 @@
 3. The length that I'm told to send is the shortest allowed one that fits no other remembered station. If there's none, I'm told to send the call sign in full.
 4. A station in an active conversation is never dropped to make room.
 5. A call sign comes back as it was heard, and two different call signs are never taken for one.
-6. A table allocates no more memory after it's made.
+6. A table takes no more memory after it's made, however many stations come and go. All that it will ever use is resident by then, at any capacity.
 7. Room is made only when the table is full, by dropping the station that has gone unheard for longest, of those in no conversation. A newcomer is refused only if there's no such station.
 8. Nothing that's sent on the air can make a call panic or hang.

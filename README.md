@@ -62,7 +62,9 @@ A table knows only what it remembers. A station that it never heard, or has drop
 To pack a call sign, start from 0, and for each character multiply by 37 and add its position in `0123456789ABCDEFGHIJKLMNOPQRSTUVWXYZ/`, counting from 1. The full hash is `packed * 0x9E3779B97F4A7C15 - 1` modulo 2^64, and a short hash is its top bits. K1ABC packs to 39474203, and its 10-bit hash is 136.
 
 ## Speed and memory
-The packed call signs lie in one array, in order of hash, each at or just after the slot that its hash's top bits name. A lookup reads only the stretch that belongs to its hash. A table allocates 60 to 84 bytes for each station of its capacity, all when it's made. Linux supplies those pages only as they're first written, so a large table's resident memory still grows as it fills, and making one doesn't show that the machine can hold it.
+The packed call signs lie in one array, in order of hash, each at or just after the slot that its hash's top bits name. A lookup reads only the stretch that belongs to its hash.
+
+**A table takes all of its memory when it's made:** 60 to 84 bytes for each station of its capacity. Every page is written then, so it's all resident, and hearing, conversations, resolving and recommending add none. An empty table costs as much as a full one, and one that's too large for the machine shows up when it's made. The system may still swap those pages out later. Making a table takes time in proportion to its capacity: one for 3,000,000 takes about 40 ms, and 209 MB.
 
 These are nanoseconds for each call on a full table, from bench/main.stet on one x86-64 core.
 
@@ -78,7 +80,7 @@ These are nanoseconds for each call on a full table, from bench/main.stet on one
 |-:|-:|-:|-:|-:|
 | 1,000 | 400 ns | 50 ns | 5 ns | 5 ns |
 | 100,000 | 50 µs | 6 µs | 120 ns | 5 ns |
-| 3,000,000 | 1.6 ms | 200 to 300 µs | 3 to 7 µs | 5 ns |
+| 3,000,000 | 2 ms | 200 to 300 µs | 3 to 7 µs | 5 ns |
 
 The hash is public, so someone could send call signs that all collide. The answers stay right, but a call then takes time in proportion to the capacity: up to 4 µs for 1,000 stations, and 250 µs for 100,000.
 
@@ -104,7 +106,8 @@ Each of these panics. None can be caused by what's received, so long as it comes
 - Beginning a conversation with a station that's already in 2^56 of them.
 
 ## What's only tested
+- That a table's memory is all resident once it's made, and is as much as is said above, give or take rounding to pages. test/memory.sh measures a built program on Linux, at capacities from 1 to 3,000,000.
 - That the hash spreads similar call signs evenly at 10 bits, that they lie close to their slots, and that a lookup at 22 bits doesn't cross a nearly empty array.
 - The wording of the failures' messages.
 
-The table is also compared with a plain list, on call signs chosen to collide, and test/large.stet turns over three million stations in the built package. The times, sizes and percentages above were measured by hand, and no test checks them.
+The table is also compared with a plain list, on call signs chosen to collide, and test/large.stet turns over three million stations in the built package. The times and percentages above were measured by hand, and no test checks them.

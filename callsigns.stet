@@ -41,7 +41,7 @@ NotInConversation is Shown {
   fn text(self) -> Text { "{@call} isn't in a conversation" }
 }
 
-// The stations that were heard most recently. It allocates all of its memory when it's made.
+// The stations that were heard most recently. All of its memory is resident once it's made.
 pub type Table { slots: Slots, roster: Roster, lengths: HashLengths }
   // The array and the roster have the same stations, under the same ids.
   claim every call: CallSign {

@@ -5,6 +5,7 @@
 // A station in a conversation is taken out of the ring, so the search for room never meets it.
 
 import ./call_sign { CallSign, max_packed }
+import ./resident
 import ./slots { Capacity, StationId }
 
 type Entry { packed: u64, conversations: Size, older: StationId, newer: StationId }
@@ -92,7 +93,7 @@ pub fn Roster.new(capacity: Capacity) -> Roster {
 
   unused = Entry { packed: 0, conversations: 0, older: anchor, newer: anchor }
   Roster {
-    entries: List.filled(capacity + 1, unused),
+    entries: resident.filled(capacity + 1, unused),
     size: 0,
     times: proof_only(Times { latest: 0, of: range_list(0, capacity + 1).map(_ => 0) }),
   }

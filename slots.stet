@@ -13,6 +13,7 @@ part proofs/slots
 must not panic
 
 import ./call_sign { CallSign, max_packed }
+import ./resident
 import ./short_hash { HashLength, ShortHash, full_hash, full_hashes_differ, start_alike }
 
 // Each station has a number of 32 bits, and one number is kept for bookkeeping.
@@ -97,8 +98,8 @@ pub fn Slots.new(capacity: Capacity) -> Slots {
   home_bits = u64(2 * capacity - 1).bit_width()
   size = (1 << home_bits) + capacity
   Slots {
-    calls: List.filled(size, vacant),
-    ids: List.filled(size, StationId(0)),
+    calls: resident.filled(size, vacant),
+    ids: resident.filled(size, StationId(0)),
     home_shift: 64 - home_bits,
   }
 }
