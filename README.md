@@ -106,8 +106,8 @@ Each of these panics. None can be caused by what's received, so long as it comes
 - Beginning a conversation with a station that's already in 2^56 of them.
 
 ## What's only tested
-- That a table's memory is all resident once it's made, and is as much as is said above, give or take rounding to pages. test/memory.sh measures a built program on Linux, at capacities from 1 to 3,000,000.
+- That a table's memory is all resident once it's made, and comes to 60 to 84 bytes a station, give or take rounding to pages. test/memory.sh measures a built program on Linux, at capacities from 1 to 3,000,000.
 - That the hash spreads similar call signs evenly at 10 bits, that they lie close to their slots, and that a lookup at 22 bits doesn't cross a nearly empty array.
 - The wording of the failures' messages.
 
-The table is also compared with a plain list, on call signs chosen to collide, and test/large.stet turns over three million stations in the built package. The times and percentages above were measured by hand, and no test checks them.
+The table is also compared with a plain list, on call signs chosen to collide, and test/large.stet turns over three million stations in the built package. The times, the percentages and the 209 MB above were measured by hand, and no test checks them.
