@@ -13,11 +13,12 @@ type Entry { packed: u64, conversations: Size, older: StationId, newer: StationI
 // This entry is no station. It closes the ring, coming after the newest and before the oldest.
 const anchor: StationId = 0
 
-// When each entry was last heard, by a count that only goes up. Only the proofs keep this.
-spec data Times { latest: Int, of: List<Int> }
+// The turn on which each entry was last heard, by a count that only goes up. Only the proofs keep
+// this.
+spec data Turns { latest: Int, of: List<Int> }
 
 // The entries from 1 to size are in use.
-pub type Roster { entries: List<Entry>, pub readonly size: Size, times: ProofOnly<Times> }
+pub type Roster { entries: List<Entry>, pub readonly size: Size, turns: ProofOnly<Turns> }
   where size < entries.size
   claim @entries.size <= 1 << 32
   claim every id in 1..=@size { 1 <= @entries[id].packed <= max_packed }
@@ -27,18 +28,18 @@ pub type Roster { entries: List<Entry>, pub readonly size: Size, times: ProofOnl
     if @is_linked(id) { @has_sound_links(id) }
   }
 
-  // The anchor's time is the earliest, and no two entries have the same.
-  claim @times.of.size == @entries.size and @times.of[anchor] == 0 and @times.latest >= 0
-  claim every id in 1..=@size { 0 < @times.of[id] <= @times.latest }
+  // The anchor's turn is the earliest, and no two entries have the same.
+  claim @turns.of.size == @entries.size and @turns.of[anchor] == 0 and @turns.latest >= 0
+  claim every id in 1..=@size { 0 < @turns.of[id] <= @turns.latest }
   claim every a in 0..=@size {
-    every b in 0..a { @times.of[a] != @times.of[b] }
+    every b in 0..a { @turns.of[a] != @turns.of[b] }
   }
 
-  // The ring is in order of time, and leaves out nobody who isn't in a conversation.
+  // The ring is in order of turn, and leaves out nobody who isn't in a conversation.
   claim every a in 0..=@size {
     every b in 0..=@size {
-      if @is_linked(a) and @is_linked(b) and @times.of[a] < @times.of[b] {
-        @times.of[a] < @last_heard(@entries[a].newer) <= @times.of[b]
+      if @is_linked(a) and @is_linked(b) and @turns.of[a] < @turns.of[b] {
+        @turns.of[a] < @last_heard(@entries[a].newer) <= @turns.of[b]
       }
     }
   }
@@ -68,9 +69,9 @@ pub spec fn Roster.station(self, id: Int) -> Station {
   Station { packed: @entries[id].packed, conversations: @entries[id].conversations }
 }
 
-pub spec fn Roster.last_heard(self, id: Int) -> Int { @times.of.get(id) else 0 }
+pub spec fn Roster.last_heard(self, id: Int) -> Int { @turns.of.get(id) else 0 }
 
-// This entry has been heard later than any other, and no other's time has changed.
+// This entry has been heard later than any other, and no other's turn has changed.
 pub spec fn Roster.has_just_heard(self, before: Roster, heard: Int) -> Bool {
   every id: StationId {
     (if before.is_in_use(id) { @last_heard(heard) > before.last_heard(id) })
@@ -78,14 +79,14 @@ pub spec fn Roster.has_just_heard(self, before: Roster, heard: Int) -> Bool {
   }
 }
 
-pub spec fn Roster.has_same_times(self, before: Roster) -> Bool {
+pub spec fn Roster.has_same_turns(self, before: Roster) -> Bool {
   every id: StationId { @last_heard(id) == before.last_heard(id) }
 }
 
-spec fn Times.after_hearing(self, id: Int) -> Times {
+spec fn Turns.after_hearing(self, id: Int) -> Turns {
   require 0 <= id < @of.size
 
-  Times { latest: @latest + 1, of: @of.with_item_at(id, @latest + 1) }
+  Turns { latest: @latest + 1, of: @of.with_item_at(id, @latest + 1) }
 }
 
 pub fn Roster.new(capacity: Capacity) -> Roster {
@@ -95,7 +96,7 @@ pub fn Roster.new(capacity: Capacity) -> Roster {
   Roster {
     entries: resident.filled(capacity + 1, unused),
     size: 0,
-    times: proof_only(Times { latest: 0, of: range_list(0, capacity + 1).map(_ => 0) }),
+    turns: proof_only(Turns { latest: 0, of: range_list(0, capacity + 1).map(_ => 0) }),
   }
 }
 
@@ -114,7 +115,7 @@ pub fn Roster.add(edit self, call: CallSign) -> StationId {
   id = StationId(@size)
   @entries[id].packed = call.packed
   link_as_newest(edit @entries, id)
-  @times = proof_only(@times.after_hearing(id))
+  @turns = proof_only(@turns.after_hearing(id))
   id
 }
 
@@ -157,7 +158,7 @@ pub fn Roster.mark_heard(edit self, id: StationId) {
     link_as_newest(edit @entries, id)
   }
 
-  @times = proof_only(@times.after_hearing(id))
+  @turns = proof_only(@turns.after_hearing(id))
 }
 
 pub fn Roster.conversations(self, id: StationId) -> Size {
@@ -172,7 +173,7 @@ pub fn Roster.begin_conversation(edit self, id: StationId) {
   claim @size == old @size and @is_same_except(old self, id)
   claim @station(id).packed == (old self).station(id).packed
   claim @station(id).conversations == (old self).station(id).conversations + 1
-  claim @has_same_times(old self)
+  claim @has_same_turns(old self)
 
   count = @conversations(id)
   if count == 0 { unlink(edit @entries, id) }
@@ -190,13 +191,13 @@ pub fn Roster.end_conversation(edit self, id: StationId) {
   claim if @station(id).conversations == 0 {
     @has_just_heard(old self, id)
   } else {
-    @has_same_times(old self)
+    @has_same_turns(old self)
   }
 
   @entries[id].conversations -= 1
   if @entries[id].conversations == 0 {
     link_as_newest(edit @entries, id)
-    @times = proof_only(@times.after_hearing(id))
+    @turns = proof_only(@turns.after_hearing(id))
   }
 }
 
