@@ -18,6 +18,7 @@ pub type HashLength = short_hash.HashLength
 pub type ShortHash = short_hash.ShortHash
 pub type Capacity = slots.Capacity
 pub type Candidates = slots.Candidates
+pub type Time = roster.Time
 
 // What a short hash stands for. An ambiguous one has at least two candidates.
 pub type Resolution = unknown | station(CallSign) | ambiguous(Candidates)
@@ -41,6 +42,13 @@ NotInConversation is Shown {
   fn text(self) -> Text { "{@call} isn't in a conversation" }
 }
 
+// A table was given a time before its own, and nothing changed.
+pub data EarlierTime { given: Int, now: Time }
+
+EarlierTime is Shown {
+  fn text(self) -> Text { "the time can't go back from {@now} to {@given}" }
+}
+
 // The stations that were heard most recently. All of its memory is resident once it's made.
 pub type Table { slots: Slots, roster: Roster, lengths: HashLengths }
   // The array and the roster have the same stations, under the same ids.
@@ -60,12 +68,14 @@ pub type Table { slots: Slots, roster: Roster, lengths: HashLengths }
     @lengths == old @lengths and @capacity() == (old self).capacity()
   }
 
+  claim every pub method except [set_time] { @now() == (old self).now() }
+
 // The lengths are those that the mode can send, in any order.
 pub fn Table.new(capacity: Capacity, lengths: [HashLength]) -> Table {
   require not lengths.is_empty()
 
   claim every call: CallSign { not result.has(call) }
-  claim result.size() == 0 and result.capacity() == capacity
+  claim result.size() == 0 and result.capacity() == capacity and result.now() == 0
   claim every length in 1..=64 { result.allows(length) == lengths.has(length) }
   claim never panics
   claim terminates
@@ -106,6 +116,29 @@ pub fn Table.conversations(self, call: CallSign) -> Int {
   @roster.conversations(id)
 }
 
+// When `hear` was last given a call sign, or none if it hasn't been since the station came in.
+pub fn Table.last_heard_in_full(self, call: CallSign) -> Time? {
+  claim result == @heard_in_full(call)
+  claim if not @has(call) { result is none }
+  claim never allocates
+  claim never panics
+  claim terminates
+
+  @roster.heard_in_full(try @slots.id_of(call))
+}
+
+// Sets the time, in seconds, at which everything happens from now on.
+pub fn Table.set_time(edit self, now: Int) fails EarlierTime {
+  claim fails == (now < (old self).now())
+  claim if succeeds { @now() == now } else { identical(self, old self) }
+  claim never allocates
+  claim never panics
+  claim terminates
+
+  if now < @roster.now { fail EarlierTime { given: now, now: @roster.now } }
+  @roster.set_time(now)
+}
+
 // Remembers a call sign that was heard in full. If a new one needs room, this drops and returns the
 // station that has gone unheard for longest, of those that aren't in a conversation.
 pub fn Table.hear(edit self, call: CallSign) -> CallSign? fails Full {
@@ -114,6 +147,15 @@ pub fn Table.hear(edit self, call: CallSign) -> CallSign? fails Full {
   claim fails == (not (old self).has_room_for(call) and (old self).is_everyone_talking())
   claim if succeeds { @has_just_heard(old self, call) }
   claim if succeeds and result is some(gone) { (old self).is_unheard_for_longest(gone) }
+  claim if succeeds {
+    every other: CallSign {
+      if @has(other) {
+        @heard_in_full(other)
+          == if other == call { some(@now()) } else { (old self).heard_in_full(other) }
+      }
+    }
+  }
+
   claim every other: CallSign {
     @conversation_count(other) == (old self).conversation_count(other)
   }
@@ -126,10 +168,13 @@ pub fn Table.hear(edit self, call: CallSign) -> CallSign? fails Full {
   claim never panics
   claim terminates
 
-  @remember(call).dropped
+  Remembered { id, dropped } = @remember(call)
+  @roster.mark_heard_in_full(id)
+  dropped
 }
 
-// Hears a station, and keeps it until the conversation ends. It may be in several at once.
+// Hears a station, though not in full, and keeps it until the conversation ends. It may be in
+// several at once.
 pub fn Table.begin_conversation(edit self, call: CallSign) -> CallSign? fails Full {
   claim if succeeds { @has_taken_in(old self, call, result) } else { identical(self, old self) }
   claim if (old self).has_room_for(call) { succeeds and result is none }
@@ -137,6 +182,7 @@ pub fn Table.begin_conversation(edit self, call: CallSign) -> CallSign? fails Fu
   claim if succeeds { @has_just_heard(old self, call) }
   claim if succeeds and result is some(gone) { (old self).is_unheard_for_longest(gone) }
   claim if succeeds { @counts_differ(old self, call, 1) }
+  claim @has_heard_nobody_in_full(old self)
   claim every other: CallSign {
     if (old self).conversation_count(other) > 0 { @has(other) }
   }
@@ -157,6 +203,7 @@ pub fn Table.end_conversation(edit self, call: CallSign) fails NotInConversation
   claim if succeeds { @counts_differ(old self, call, -1) } else { identical(self, old self) }
   claim if fails NotInConversation(refusal) { refusal.call == call }
   claim every other: CallSign { @has(other) == (old self).has(other) }
+  claim @has_heard_nobody_in_full(old self)
   claim if succeeds and @conversation_count(call) == 0 {
     @has_just_heard(old self, call)
   } else {
@@ -185,7 +232,7 @@ fn Table.remember(edit self, call: CallSign) -> Remembered {
   claim fails == (not (old self).has_room_for(call) and (old self).is_everyone_talking())
   claim if succeeds { @has_just_heard(old self, call) }
   claim if succeeds and result.dropped is some(gone) { (old self).is_unheard_for_longest(gone) }
-  claim @counts_differ(old self, call, 0)
+  claim @counts_differ(old self, call, 0) and @has_heard_nobody_in_full(old self)
 
   if @slots.id_of(call) is some(known) {
     @roster.mark_heard(known)
@@ -301,6 +348,19 @@ pub spec fn Table.has_room_for(self, call: CallSign) -> Bool { @has(call) or @si
 pub spec fn Table.is_everyone_talking(self) -> Bool {
   every call: CallSign {
     if @has(call) { @conversation_count(call) > 0 }
+  }
+}
+
+pub spec fn Table.now(self) -> Time { @roster.now }
+
+pub spec fn Table.heard_in_full(self, call: CallSign) -> Time? {
+  if @slots.stored_id(call) is some(id) { @roster.station(id).heard_in_full } else { none }
+}
+
+// Each station was last heard in full when it was before. So a newcomer has no such time.
+pub spec fn Table.has_heard_nobody_in_full(self, before: Table) -> Bool {
+  every call: CallSign {
+    if @has(call) { @heard_in_full(call) == before.heard_in_full(call) }
   }
 }
 

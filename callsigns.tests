@@ -136,6 +136,38 @@ test "a conversation that never began can't be ended" {
 test "a refusal says what's wrong" {
   expect "{Full {}}" == "the table is full, and every station in it is in a conversation"
   expect "{NotInConversation { call: call("k1abc") }}" == "K1ABC isn't in a conversation"
+  expect "{EarlierTime { given: 999, now: 1000 }}" == "the time can't go back from 1000 to 999"
+}
+
+test "an earlier time is refused, and the same one isn't" {
+  var table = Table(3, usual_lengths)
+  expect table.set_time(-1) fails EarlierTime { given: -1, now: 0 }
+  table.set_time(1000)
+  earlier = each(999, 0, -1, Int.min_value())
+  expect table.set_time(earlier) fails EarlierTime(e) and e.given == earlier and e.now == 1000
+
+  _ = table.hear(call("K1ABC"))
+  expect table.last_heard_in_full(call("K1ABC")) == 1000
+  table.set_time(1000)
+}
+
+test "without limits, time only says when a call sign was last heard in full" {
+  (friend, other) = (call("K1ABC"), call("W9XYZ"))
+  var table = Table(3, usual_lengths)
+  _ = (table.begin_conversation(friend), table.hear(other))
+  table.set_time(1_000_000)
+  expect table.recommend(friend) == :hash(ShortHash { length: 10, value: 136 })
+  expect table.recommend(other) == :hash(ShortHash { length: 10, value: 938 })
+  expect table.last_heard_in_full(other) == 0 and table.last_heard_in_full(friend) is none
+}
+
+test "a station that was dropped comes back with no time when it was heard in full" {
+  (first, second) = (call("K1ABC"), call("W9XYZ"))
+  var table = Table(1, usual_lengths)
+  _ = (table.hear(first), table.hear(second))
+  expect table.last_heard_in_full(first) is none
+  expect table.begin_conversation(first) == second
+  expect table.last_heard_in_full(first) is none
 }
 
 fn expect_same_recommendation(table: Table, model: Model, station: CallSign) {
@@ -160,7 +192,9 @@ fn expect_same_matches(table: Table, model: Model, length: HashLength, value: u6
   }
 }
 
-type Step = hear(Pick) | begin(Pick) | end(Pick)
+// A negative wait tries to turn the time back.
+type Wait = Int where -2 <= it <= 12
+type Step = hear(Pick) | begin(Pick) | end(Pick) | wait(Wait)
 
 fn take_step(edit table: Table, edit model: Model, calls: [CallSign], step: Step) {
   match step {
@@ -179,6 +213,14 @@ fn take_step(edit table: Table, edit model: Model, calls: [CallSign], step: Step
     } else {
       expect table.end_conversation(calls[pick]) fails NotInConversation { .. }
     }
+    :wait(seconds) => {
+      now = model.now + seconds
+      if model.set_time(now) {
+        table.set_time(now)
+      } else {
+        expect table.set_time(now) fails EarlierTime { .. }
+      }
+    }
   }
 
   expect table.size() == model.stations.size
@@ -186,6 +228,7 @@ fn take_step(edit table: Table, edit model: Model, calls: [CallSign], step: Step
   for station in calls {
     expect table.remembers(station) == model.stations.has(station)
     expect table.conversations(station) == model.talking.count(other => other == station)
+    expect table.last_heard_in_full(station) == model.heard_in_full.get(station)
   }
 }
 
@@ -217,11 +260,12 @@ test "the table still agrees after a long run" {
   var table = Table(capacity, [1, 3, 10, 13, 22])
   var model = Model { capacity, lengths: [1, 3, 10, 13, 22] }
   var rng = random.new(u64(capacity))
-  for _ in 0..2000 {
+  for _ in 0..2400 {
     pick = rng.below(calls.size)
-    step: Step = match rng.below(10) {
+    step: Step = match rng.below(12) {
       0 => :begin(pick)
       1..=4 => :end(pick)
+      5 | 6 => :wait(rng.below(15) - 2)
       else => :hear(pick)
     }
 

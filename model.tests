@@ -7,6 +7,15 @@ pub data Model {
   lengths: List<Int>,
   stations: List<CallSign> = [],  // In the order that they were last heard, oldest first.
   talking: List<CallSign> = [],   // Once for each conversation.
+  now: Int = 0,
+  heard_in_full: Map<CallSign, Int> = Map(),
+}
+
+// Returns false if the time is refused.
+pub fn Model.set_time(edit self, now: Int) -> Bool {
+  if now < @now { return false }
+  @now = now
+  true
 }
 
 pub fn Model.has_room_for(self, call: CallSign) -> Bool {
@@ -14,14 +23,21 @@ pub fn Model.has_room_for(self, call: CallSign) -> Bool {
 }
 
 pub fn Model.hear(edit self, call: CallSign) -> CallSign? {
+  @heard_in_full[call] = @now
+  @count_as_heard(call)
+}
+
+fn Model.count_as_heard(edit self, call: CallSign) -> CallSign? {
   @stations.retain(station => station != call)
   @stations.push(call)
   if @stations.size <= @capacity { return none }
-  @stations.remove(try @stations.find_where(station => not @talking.has(station)))
+  dropped = @stations.remove(try @stations.find_where(station => not @talking.has(station)))
+  _ = @heard_in_full.swap_remove(dropped)
+  dropped
 }
 
 pub fn Model.begin_conversation(edit self, call: CallSign) -> CallSign? {
-  dropped = @hear(call)
+  dropped = @count_as_heard(call)
   @talking.push(call)
   dropped
 }
@@ -29,7 +45,7 @@ pub fn Model.begin_conversation(edit self, call: CallSign) -> CallSign? {
 // Returns false if there was no such conversation.
 pub fn Model.end_conversation(edit self, call: CallSign) -> Bool {
   _ = @talking.remove(@talking.find(call) else return false)
-  _ = @hear(call)
+  _ = @count_as_heard(call)
   true
 }
 

@@ -1,4 +1,4 @@
-// Decides which station is dropped to make room.
+// Keeps track of when each station was heard, and decides which one is dropped to make room.
 //
 // Each station has an entry that never moves. The entries are linked in a ring, in the order that
 // they were last heard, so that hearing a station and finding the oldest both take constant time.
@@ -8,7 +8,21 @@ import ./call_sign { CallSign, max_packed }
 import ./resident
 import ./slots { Capacity, StationId }
 
-type Entry { packed: u64, conversations: Size, older: StationId, newer: StationId }
+// Whole seconds, from whenever the caller likes.
+pub type Time = Int where it >= 0
+
+// A `Time?` would take twice the memory, which a table has no room for.
+type TimeOrNever = Int where it >= never_heard
+
+const never_heard = -1
+
+type Entry {
+  packed: u64,
+  conversations: Size,
+  heard_in_full: TimeOrNever,
+  older: StationId,
+  newer: StationId,
+}
 
 // This entry is no station. It closes the ring, coming after the newest and before the oldest.
 const anchor: StationId = 0
@@ -18,8 +32,12 @@ const anchor: StationId = 0
 spec data Turns { latest: Int, of: List<Int> }
 
 // The entries from 1 to size are in use.
-pub type Roster { entries: List<Entry>, pub readonly size: Size, turns: ProofOnly<Turns> }
-  where size < entries.size
+pub type Roster {
+  entries: List<Entry>,
+  pub readonly size: Size,
+  pub readonly now: Time,
+  turns: ProofOnly<Turns>,
+} where size < entries.size
   claim @entries.size <= 1 << 32
   claim every id in 1..=@size { 1 <= @entries[id].packed <= max_packed }
   claim @entries[anchor].conversations == 0
@@ -61,12 +79,13 @@ spec fn Roster.has_sound_links(self, id: Int) -> Bool {
 
 pub spec fn Roster.is_in_use(self, id: Int) -> Bool { 1 <= id <= @size }
 
-pub spec data Station { packed: Int, conversations: Int }
+pub spec data Station { packed: Int, conversations: Int = 0, heard_in_full: Time? = none }
 
 // What an entry holds, apart from its links.
 pub spec fn Roster.station(self, id: Int) -> Station {
-  if not @is_in_use(id) { return Station { packed: 0, conversations: 0 } }
-  Station { packed: @entries[id].packed, conversations: @entries[id].conversations }
+  if not @is_in_use(id) { return Station { packed: 0 } }
+  Entry { packed, conversations, heard_in_full, .. } = @entries[id]
+  Station { packed, conversations, heard_in_full: Time.of(heard_in_full) }
 }
 
 pub spec fn Roster.last_heard(self, id: Int) -> Int { @turns.of.get(id) else 0 }
@@ -90,30 +109,46 @@ spec fn Turns.after_hearing(self, id: Int) -> Turns {
 }
 
 pub fn Roster.new(capacity: Capacity) -> Roster {
-  claim result.size == 0 and result.capacity() == capacity
+  claim result.size == 0 and result.capacity() == capacity and result.now == 0
 
-  unused = Entry { packed: 0, conversations: 0, older: anchor, newer: anchor }
+  unused = Entry {
+    packed: 0,
+    conversations: 0,
+    heard_in_full: never_heard,
+    older: anchor,
+    newer: anchor,
+  }
+
   Roster {
     entries: resident.filled(capacity + 1, unused),
     size: 0,
+    now: 0,
     turns: proof_only(Turns { latest: 0, of: range_list(0, capacity + 1).map(_ => 0) }),
   }
 }
 
 pub fn Roster.capacity(self) -> Int { @entries.size - 1 }
 
+pub fn Roster.set_time(edit self, now: Time) {
+  proved require now >= @now
+
+  claim identical(self, Roster { ..old self, now })
+
+  @now = now
+}
+
 // Adds a station as the newest.
 pub fn Roster.add(edit self, call: CallSign) -> StationId {
   proved require @size < @capacity()
 
   claim result == @size and @size == old @size + 1
-  claim @station(result) == Station { packed: call.packed, conversations: 0 }
-    and @is_same_except(old self, result)
+  claim @station(result) == Station { packed: call.packed } and @is_same_except(old self, result)
   claim @has_just_heard(old self, result)
 
   @size += 1
   id = StationId(@size)
   @entries[id].packed = call.packed
+  @entries[id].heard_in_full = never_heard
   link_as_newest(edit @entries, id)
   @turns = proof_only(@turns.after_hearing(id))
   id
@@ -125,8 +160,9 @@ pub fn Roster.replace_oldest(edit self, call: CallSign) -> (StationId, CallSign)
   claim @size == old @size
   claim if result is some((reused, before)) {
     @is_in_use(reused)
-      and (old self).station(reused) == Station { packed: before.packed, conversations: 0 }
-      and @station(reused) == Station { packed: call.packed, conversations: 0 }
+      and (old self).station(reused).packed == before.packed
+      and (old self).station(reused).conversations == 0
+      and @station(reused) == Station { packed: call.packed }
       and @is_same_except(old self, reused)
       and @has_just_heard(old self, reused)
   } else {
@@ -143,6 +179,7 @@ pub fn Roster.replace_oldest(edit self, call: CallSign) -> (StationId, CallSign)
   id = @entries[anchor].newer
   if id == anchor { return none }
   dropped = CallSign { packed: replace(edit @entries[id].packed, call.packed) }
+  @entries[id].heard_in_full = never_heard
   @mark_heard(id)
   (id, dropped)
 }
@@ -161,6 +198,21 @@ pub fn Roster.mark_heard(edit self, id: StationId) {
   @turns = proof_only(@turns.after_hearing(id))
 }
 
+pub fn Roster.heard_in_full(self, id: StationId) -> Time? {
+  proved require @is_in_use(id)
+
+  Time.of(@entries[id].heard_in_full)
+}
+
+pub fn Roster.mark_heard_in_full(edit self, id: StationId) {
+  proved require @is_in_use(id)
+
+  claim @size == old @size and @is_same_except(old self, id) and @has_same_turns(old self)
+  claim @station(id) == Station { ..(old self).station(id), heard_in_full: @now }
+
+  @entries[id].heard_in_full = @now
+}
+
 pub fn Roster.conversations(self, id: StationId) -> Size {
   proved require @is_in_use(id)
 
@@ -172,6 +224,7 @@ pub fn Roster.begin_conversation(edit self, id: StationId) {
 
   claim @size == old @size and @is_same_except(old self, id)
   claim @station(id).packed == (old self).station(id).packed
+  claim @station(id).heard_in_full == (old self).station(id).heard_in_full
   claim @station(id).conversations == (old self).station(id).conversations + 1
   claim @has_same_turns(old self)
 
@@ -187,6 +240,7 @@ pub fn Roster.end_conversation(edit self, id: StationId) {
 
   claim @size == old @size and @is_same_except(old self, id)
   claim @station(id).packed == (old self).station(id).packed
+  claim @station(id).heard_in_full == (old self).station(id).heard_in_full
   claim @station(id).conversations == (old self).station(id).conversations - 1
   claim if @station(id).conversations == 0 {
     @has_just_heard(old self, id)
@@ -203,6 +257,7 @@ pub fn Roster.end_conversation(edit self, id: StationId) {
 
 pub spec fn Roster.is_same_except(self, before: Roster, changed: Int) -> Bool {
   @entries.size == before.entries.size
+    and @now == before.now
     and every id: StationId { id == changed or @station(id) == before.station(id) }
 }
 
