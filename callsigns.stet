@@ -20,12 +20,15 @@ pub type Capacity = slots.Capacity
 pub type Candidates = slots.Candidates
 pub type Time = roster.Time
 
+// A lifetime or a repeat interval, in seconds.
+pub type Period = Int where it >= 1
+
 // What a short hash stands for. An ambiguous one has at least two candidates.
 pub type Resolution = unknown | station(CallSign) | ambiguous(Candidates)
 
 // What to send in place of a call sign, or else why it has to go in full.
 pub type Recommendation = hash(ShortHash) | in_full(InFullReason)
-pub type InFullReason = not_remembered | ambiguous_at_every_length
+pub type InFullReason = not_remembered | ambiguous_at_every_length | due
 
 // A new station wasn't remembered, and nothing changed.
 pub data Full {}
@@ -50,7 +53,7 @@ EarlierTime is Shown {
 }
 
 // The stations that were heard most recently. All of its memory is resident once it's made.
-pub type Table { slots: Slots, roster: Roster, lengths: HashLengths }
+pub type Table { slots: Slots, roster: Roster, lengths: HashLengths, repeat_interval: Period? }
   // The array and the roster have the same stations, under the same ids.
   claim every call: CallSign {
     if @slots.stored_id(call) is some(id) { @roster.station(id).packed == call.packed }
@@ -68,19 +71,32 @@ pub type Table { slots: Slots, roster: Roster, lengths: HashLengths }
     @lengths == old @lengths and @capacity() == (old self).capacity()
   }
 
+  claim every pub method { @repeat_interval == old @repeat_interval }
+
   claim every pub method except [set_time] { @now() == (old self).now() }
 
-// The lengths are those that the mode can send, in any order.
-pub fn Table.new(capacity: Capacity, lengths: [HashLength]) -> Table {
+// The lengths are those that the mode can send, in any order. With a repeat interval, a call sign
+// has to be sent in full unless it was heard in full less than that long ago.
+pub fn Table.new(
+  capacity: Capacity,
+  lengths: [HashLength],
+  repeat_interval: Period? = none,
+) -> Table {
   require not lengths.is_empty()
 
   claim every call: CallSign { not result.has(call) }
   claim result.size() == 0 and result.capacity() == capacity and result.now() == 0
   claim every length in 1..=64 { result.allows(length) == lengths.has(length) }
+  claim result.repeat_interval == repeat_interval
   claim never panics
   claim terminates
 
-  Table { slots: Slots(capacity), roster: Roster(capacity), lengths: HashLengths.of(lengths) }
+  Table {
+    slots: Slots(capacity),
+    roster: Roster(capacity),
+    lengths: HashLengths.of(lengths),
+    repeat_interval,
+  }
 }
 
 // The most stations that the table can remember.
@@ -280,10 +296,11 @@ pub fn Table.resolve(self, hash: ShortHash) -> Resolution {
   if rest.next() is none { :station(first) } else { :ambiguous(candidates) }
 }
 
-// Gives the shortest allowed hash of a call sign that fits no other remembered station. Ask before
-// each message, since a station that's heard later may need a longer one.
+// Gives the shortest allowed hash of a call sign that fits no other remembered station, unless it's
+// due in full. Ask before each message, since a station that's heard later may need a longer one.
 pub fn Table.recommend(self, call: CallSign) -> Recommendation {
   claim (result is :in_full(:not_remembered)) == not @has(call)
+  claim (result is :in_full(:due)) == (@has(call) and @is_due(call))
   claim if result is :hash(hash) {
     @allows(hash.length) and every length in 1..hash.length {
       if @allows(length) { @is_ambiguous(call, length) }
@@ -301,6 +318,11 @@ pub fn Table.recommend(self, call: CallSign) -> Recommendation {
     every other: CallSign { (@has(other) and hash.fits(other)) == (other == call) }
   }
 
+  // Someone who has listened for the repeat interval has had the chance to hear it in full.
+  claim if result is :hash(_) and @repeat_interval is some(interval) {
+    @heard_in_full(call) is some(heard) and @now() - interval < heard <= @now()
+  }
+
   claim never allocates
   claim never panics
   claim terminates
@@ -309,6 +331,12 @@ pub fn Table.recommend(self, call: CallSign) -> Recommendation {
     @is_ambiguous(call, length) == @slots.is_ambiguous(call, length)
   } by {
     slots.ambiguity_is_a_rival(@slots, call, length)
+  }
+
+  if @repeat_interval is some(interval) {
+    id = @slots.id_of(call) else return :in_full(:not_remembered)
+    heard = @roster.heard_in_full(id) else return :in_full(:due)
+    if @roster.now - heard >= interval { return :in_full(:due) }
   }
 
   shared = @slots.most_shared_bits(call, @lengths.shortest()) else return :in_full(:not_remembered)
@@ -355,6 +383,12 @@ pub spec fn Table.now(self) -> Time { @roster.now }
 
 pub spec fn Table.heard_in_full(self, call: CallSign) -> Time? {
   if @slots.stored_id(call) is some(id) { @roster.station(id).heard_in_full } else { none }
+}
+
+pub spec fn Table.is_due(self, call: CallSign) -> Bool {
+  interval = @repeat_interval else return false
+  heard = @heard_in_full(call) else return true
+  heard + interval <= @now()
 }
 
 // Each station was last heard in full when it was before. So a newcomer has no such time.

@@ -6,6 +6,17 @@ const usual_lengths: List<HashLength> = [10, 12, 22]
 
 fn call(text: Str) -> CallSign { CallSign.parse(text) }
 
+fn as_hash(value: u64, length: HashLength) -> Recommendation { :hash(ShortHash { length, value }) }
+
+// All the stations that a hash may stand for, in the order that they're given.
+fn stations(table: Table, value: u64, length: HashLength) -> List<CallSign> {
+  match table.resolve(ShortHash { length, value }) {
+    :unknown => []
+    :station(found) => [found]
+    :ambiguous(candidates) => candidates.list()
+  }
+}
+
 test "the station that has gone unheard for longest makes room" {
   var table = Table(2, usual_lengths)
   for text in ["K1ABC", "W9XYZ", "k1abc"] { expect table.hear(call(text)) is none }
@@ -156,8 +167,8 @@ test "without limits, time only says when a call sign was last heard in full" {
   var table = Table(3, usual_lengths)
   _ = (table.begin_conversation(friend), table.hear(other))
   table.set_time(1_000_000)
-  expect table.recommend(friend) == :hash(ShortHash { length: 10, value: 136 })
-  expect table.recommend(other) == :hash(ShortHash { length: 10, value: 938 })
+  expect table.recommend(friend) == as_hash(136, 10)
+  expect table.recommend(other) == as_hash(938, 10)
   expect table.last_heard_in_full(other) == 0 and table.last_heard_in_full(friend) is none
 }
 
@@ -170,9 +181,23 @@ test "a station that was dropped comes back with no time when it was heard in fu
   expect table.last_heard_in_full(first) is none
 }
 
+test "being due comes before being ambiguous at every length" {
+  (first, second) = (call("K1ABC"), call("G4AHA"))
+  var table = Table(3, [10], repeat_interval: 600)
+  _ = (table.hear(first), table.hear(second))
+  table.set_time(599)
+  expect table.recommend(first) == :in_full(:ambiguous_at_every_length)
+  table.set_time(600)
+  expect table.recommend(first) == :in_full(:due)
+  table.set_time(1_000_000)
+  expect stations(table, 136, 10) == [first, second]
+}
+
 fn expect_same_recommendation(table: Table, model: Model, station: CallSign) {
   expected: Recommendation = if not model.stations.has(station) {
     :in_full(:not_remembered)
+  } else if model.is_due(station) {
+    :in_full(:due)
   } else if model.shortest_unique_length(station) is some(length) {
     :hash(ShortHash { length, value: hash_value(station, length) })
   } else {
@@ -233,16 +258,18 @@ fn take_step(edit table: Table, edit model: Model, calls: [CallSign], step: Step
 }
 
 type SmallCapacity = Int where 1 <= it <= 20
+type ShortPeriod = Int where 1 <= it <= 30
 type SomeLengths = List<HashLength> where not it.is_empty()
 
 test "the table agrees with a plain list" (
   capacity: SmallCapacity,
   lengths: SomeLengths,
+  repeat_interval: ShortPeriod?,
   steps: List<Step>,
 ) {
   calls = crowded_calls()
-  var table = Table(capacity, lengths)
-  var model = Model { capacity, lengths: lengths.map(n => Int(n)) }
+  var table = Table(capacity, lengths, repeat_interval)
+  var model = Model { capacity, lengths: lengths.map(n => Int(n)), repeat_interval }
   for step in steps { take_step(edit table, edit model, calls, step) }
 
   for station in calls {
@@ -256,9 +283,10 @@ test "the table agrees with a plain list" (
 // Generated lists are too short to turn a table over many times.
 test "the table still agrees after a long run" {
   capacity = each(1, 2, 3, 8, 9, 20)
+  repeat_interval: Period? = each(none, some(15))
   calls = crowded_calls()
-  var table = Table(capacity, [1, 3, 10, 13, 22])
-  var model = Model { capacity, lengths: [1, 3, 10, 13, 22] }
+  var table = Table(capacity, [1, 3, 10, 13, 22], repeat_interval)
+  var model = Model { capacity, lengths: [1, 3, 10, 13, 22], repeat_interval }
   var rng = random.new(u64(capacity))
   for _ in 0..2400 {
     pick = rng.below(calls.size)

@@ -5,6 +5,7 @@ import ./call_sign { CallSign }
 pub data Model {
   capacity: Int,
   lengths: List<Int>,
+  repeat_interval: Int? = none,
   stations: List<CallSign> = [],  // In the order that they were last heard, oldest first.
   talking: List<CallSign> = [],   // Once for each conversation.
   now: Int = 0,
@@ -47,6 +48,11 @@ pub fn Model.end_conversation(edit self, call: CallSign) -> Bool {
   _ = @talking.remove(@talking.find(call) else return false)
   _ = @count_as_heard(call)
   true
+}
+
+pub fn Model.is_due(self, call: CallSign) -> Bool {
+  interval = @repeat_interval else return false
+  not (@heard_in_full.get(call) is some(heard) and heard > @now - interval)
 }
 
 // The top bits of (packed * multiplier - 1) modulo 2^64, as README.md defines the hash.

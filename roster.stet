@@ -40,6 +40,7 @@ pub type Roster {
 } where size < entries.size
   claim @entries.size <= 1 << 32
   claim every id in 1..=@size { 1 <= @entries[id].packed <= max_packed }
+  claim every entry in @entries { entry.heard_in_full <= @now }
   claim @entries[anchor].conversations == 0
   claim every id in @size + 1..@entries.size { @entries[id].conversations == 0 }
   claim every id in 0..=@size {
