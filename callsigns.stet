@@ -255,16 +255,22 @@ fn Table.remember(edit self, call: CallSign) -> Remembered {
     return Remembered { id: known }
   }
 
-  if @size() < @capacity() {
-    added = @roster.add(call)
-    @slots.insert(call, added)
-    return Remembered { id: added }
+  var dropped: CallSign? = none
+  if @size() == @capacity() {
+    oldest = @roster.oldest() else fail Full {}
+    dropped = drop_station(edit @slots, edit @roster, oldest)
   }
 
-  (id, dropped) = @roster.replace_oldest(call) else fail Full {}
-  @slots.remove(dropped)
+  id = @roster.add(call)
   @slots.insert(call, id)
   Remembered { id, dropped }
+}
+
+fn drop_station(edit slots: Slots, edit roster: Roster, id: StationId) -> CallSign {
+  call = roster.call(id)
+  slots.remove(call)
+  roster.remove(id)
+  call
 }
 
 // Finds the remembered stations that fit a hash of any length. This doesn't count as hearing them.

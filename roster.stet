@@ -3,9 +3,9 @@
 // Each station has an entry that never moves. The entries are linked in a ring, in the order that
 // they were last heard, so that hearing a station and finding the oldest both take constant time.
 // A station in a conversation is taken out of the ring, so the search for room never meets it.
+// The entries that hold no station are on a stack, which is linked by their `newer` fields.
 
 import ./call_sign { CallSign, max_packed }
-import ./resident
 import ./slots { Capacity, StationId }
 
 // Whole seconds, from whenever the caller likes.
@@ -27,36 +27,59 @@ type Entry {
 // This entry is no station. It closes the ring, coming after the newest and before the oldest.
 const anchor: StationId = 0
 
+// What a free entry holds in place of a call sign.
+const nobody: u64 = 0
+
 // The turn on which each entry was last heard, by a count that only goes up. Only the proofs keep
 // this.
 spec data Turns { latest: Int, of: List<Int> }
 
-// The entries from 1 to size are in use.
+// The ids of the free entries, from the bottom of the stack up. Only the proofs keep this.
+spec data Stack { ids: List<Int> }
+
 pub type Roster {
   entries: List<Entry>,
   pub readonly size: Size,
   pub readonly now: Time,
+  first_free: StationId,
+  free: ProofOnly<Stack>,
   turns: ProofOnly<Turns>,
 } where size < entries.size
   claim @entries.size <= 1 << 32
-  claim every id in 1..=@size { 1 <= @entries[id].packed <= max_packed }
-  claim every entry in @entries { entry.heard_in_full <= @now }
-  claim @entries[anchor].conversations == 0
-  claim every id in @size + 1..@entries.size { @entries[id].conversations == 0 }
-  claim every id in 0..=@size {
+  claim every entry in @entries { entry.packed <= max_packed and entry.heard_in_full <= @now }
+  claim @entries[anchor].packed == nobody
+  claim every entry in @entries {
+    if entry.packed == nobody { entry.conversations == 0 }
+  }
+
+  claim every id in 0..@entries.size {
     if @is_linked(id) { @has_sound_links(id) }
   }
 
-  // The anchor's turn is the earliest, and no two entries have the same.
+  // The stack has a different free entry for each station that there's room for.
+  claim @free.ids.size == @capacity() - @size and @free.ids.all_distinct(id => id)
+  claim if @free.ids.last() is some(top) { @first_free == top }
+  claim every at, id in @free.ids {
+    1 <= id < @entries.size
+      and @entries[id].packed == nobody
+      and (at == 0 or @entries[id].newer == @free.ids[at - 1])
+  }
+
+  // The anchor's turn is the earliest, and no two stations have the same.
   claim @turns.of.size == @entries.size and @turns.of[anchor] == 0 and @turns.latest >= 0
-  claim every id in 1..=@size { 0 < @turns.of[id] <= @turns.latest }
-  claim every a in 0..=@size {
-    every b in 0..a { @turns.of[a] != @turns.of[b] }
+  claim every id in 0..@entries.size {
+    if @is_in_use(id) { 0 < @turns.of[id] <= @turns.latest }
+  }
+
+  claim every a in 0..@entries.size {
+    every b in 0..a {
+      if @is_in_use(a) and @is_in_use(b) { @turns.of[a] != @turns.of[b] }
+    }
   }
 
   // The ring is in order of turn, and leaves out nobody who isn't in a conversation.
-  claim every a in 0..=@size {
-    every b in 0..=@size {
+  claim every a in 0..@entries.size {
+    every b in 0..@entries.size {
       if @is_linked(a) and @is_linked(b) and @turns.of[a] < @turns.of[b] {
         @turns.of[a] < @last_heard(@entries[a].newer) <= @turns.of[b]
       }
@@ -64,7 +87,7 @@ pub type Roster {
   }
 
 spec fn Roster.is_linked(self, id: Int) -> Bool {
-  0 <= id <= @size and @entries[id].conversations == 0
+  (id == anchor or @is_in_use(id)) and @entries[id].conversations == 0
 }
 
 // An entry's neighbors are in the ring too, and point back at it.
@@ -78,7 +101,9 @@ spec fn Roster.has_sound_links(self, id: Int) -> Bool {
     and @entries[newer].older == id
 }
 
-pub spec fn Roster.is_in_use(self, id: Int) -> Bool { 1 <= id <= @size }
+pub spec fn Roster.is_in_use(self, id: Int) -> Bool {
+  0 <= id < @entries.size and @entries[id].packed != nobody
+}
 
 pub spec data Station { packed: Int, conversations: Int = 0, heard_in_full: Time? = none }
 
@@ -111,19 +136,23 @@ spec fn Turns.after_hearing(self, id: Int) -> Turns {
 
 pub fn Roster.new(capacity: Capacity) -> Roster {
   claim result.size == 0 and result.capacity() == capacity and result.now == 0
+  claim every id: StationId { not result.is_in_use(id) }
 
-  unused = Entry {
-    packed: 0,
+  // This writes every entry, so they're all resident.
+  entries = List.filled_by(capacity + 1, id => Entry {
+    packed: nobody,
     conversations: 0,
     heard_in_full: never_heard,
     older: anchor,
-    newer: anchor,
-  }
+    newer: if id == anchor { anchor } else { StationId(id - 1) },
+  })
 
   Roster {
-    entries: resident.filled(capacity + 1, unused),
+    entries,
     size: 0,
     now: 0,
+    first_free: StationId(capacity),
+    free: proof_only(Stack { ids: range_list(1, capacity + 1) }),
     turns: proof_only(Turns { latest: 0, of: range_list(0, capacity + 1).map(_ => 0) }),
   }
 }
@@ -142,12 +171,14 @@ pub fn Roster.set_time(edit self, now: Time) {
 pub fn Roster.add(edit self, call: CallSign) -> StationId {
   proved require @size < @capacity()
 
-  claim result == @size and @size == old @size + 1
+  claim not (old self).is_in_use(result) and @size == old @size + 1
   claim @station(result) == Station { packed: call.packed } and @is_same_except(old self, result)
   claim @has_just_heard(old self, result)
 
   @size += 1
-  id = StationId(@size)
+  id = @first_free
+  @first_free = @entries[id].newer
+  @free = proof_only(Stack { ids: @free.ids[..@free.ids.size - 1] })
   @entries[id].packed = call.packed
   @entries[id].heard_in_full = never_heard
   link_as_newest(edit @entries, id)
@@ -155,34 +186,38 @@ pub fn Roster.add(edit self, call: CallSign) -> StationId {
   id
 }
 
-// Gives the oldest station's entry to a new one. Returns its id, and the station that had it, or
-// none if every station is in a conversation.
-pub fn Roster.replace_oldest(edit self, call: CallSign) -> (StationId, CallSign)? {
-  claim @size == old @size
-  claim if result is some((reused, before)) {
-    @is_in_use(reused)
-      and (old self).station(reused).packed == before.packed
-      and (old self).station(reused).conversations == 0
-      and @station(reused) == Station { packed: call.packed }
-      and @is_same_except(old self, reused)
-      and @has_just_heard(old self, reused)
-  } else {
-    identical(self, old self)
-  }
-
+// The station that has gone unheard for longest, of those in no conversation.
+pub fn Roster.oldest(self) -> StationId? {
+  claim if result is some(oldest) { @is_in_use(oldest) and @station(oldest).conversations == 0 }
   claim every id: StationId {
-    if (old self).is_in_use(id) and (old self).station(id).conversations == 0 {
-      result is some((reused, _))
-        and (id == reused or (old self).last_heard(reused) < (old self).last_heard(id))
+    if @is_in_use(id) and @station(id).conversations == 0 {
+      result is some(oldest) and (id == oldest or @last_heard(oldest) < @last_heard(id))
     }
   }
 
   id = @entries[anchor].newer
-  if id == anchor { return none }
-  dropped = CallSign { packed: replace(edit @entries[id].packed, call.packed) }
-  @entries[id].heard_in_full = never_heard
-  @mark_heard(id)
-  (id, dropped)
+  if id == anchor { none } else { id }
+}
+
+pub fn Roster.call(self, id: StationId) -> CallSign {
+  proved require @is_in_use(id)
+
+  CallSign { packed: @entries[id].packed }
+}
+
+// Frees the entry of a station that's in no conversation.
+pub fn Roster.remove(edit self, id: StationId) {
+  proved require @is_in_use(id) and @station(id).conversations == 0 and @size > 0
+
+  claim not @is_in_use(id) and @size == old @size - 1
+  claim @is_same_except(old self, id) and @has_same_turns(old self)
+
+  unlink(edit @entries, id)
+  @entries[id].packed = nobody
+  @entries[id].newer = @first_free
+  @first_free = id
+  @free = proof_only(Stack { ids: @free.ids + [id] })
+  @size -= 1
 }
 
 pub fn Roster.mark_heard(edit self, id: StationId) {
