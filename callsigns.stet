@@ -53,33 +53,35 @@ EarlierTime is Shown {
 }
 
 // The stations that were heard most recently. All of its memory is resident once it's made.
-pub type Table { slots: Slots, roster: Roster, lengths: HashLengths, repeat_interval: Period? }
-  // The array and the roster have the same stations, under the same ids.
-  claim every call: CallSign {
-    if @slots.stored_id(call) is some(id) { @roster.station(id).packed == call.packed }
-  }
+pub type Table {
+  slots: Slots,
+  roster: Roster,
+  lengths: HashLengths,
+  lifetime: Period?,
+  repeat_interval: Period?,
+}
+  claim have_same_stations(@slots, @roster)
 
-  claim every call: CallSign {
-    every id: StationId {
-      if @roster.station(id).packed == call.packed { @slots.stored_id(call) == id }
-    }
-  }
-
-  claim @slots.size() == @roster.size and @slots.capacity() == @roster.capacity()
+  // Outside a conversation, nobody is remembered once they've gone unheard for the lifetime.
+  claim every call: CallSign { not (@has(call) and @is_expired(call, @now())) }
 
   claim every pub method {
     @lengths == old @lengths and @capacity() == (old self).capacity()
   }
 
-  claim every pub method { @repeat_interval == old @repeat_interval }
+  claim every pub method {
+    @lifetime == old @lifetime and @repeat_interval == old @repeat_interval
+  }
 
   claim every pub method except [set_time] { @now() == (old self).now() }
 
-// The lengths are those that the mode can send, in any order. With a repeat interval, a call sign
-// has to be sent in full unless it was heard in full less than that long ago.
+// The lengths are those that the mode can send, in any order. With a lifetime, a station that goes
+// unheard for that long is forgotten. With a repeat interval, a call sign has to be sent in full
+// unless it was heard in full less than that long ago.
 pub fn Table.new(
   capacity: Capacity,
   lengths: [HashLength],
+  lifetime: Period? = none,
   repeat_interval: Period? = none,
 ) -> Table {
   require not lengths.is_empty()
@@ -87,7 +89,7 @@ pub fn Table.new(
   claim every call: CallSign { not result.has(call) }
   claim result.size() == 0 and result.capacity() == capacity and result.now() == 0
   claim every length in 1..=64 { result.allows(length) == lengths.has(length) }
-  claim result.repeat_interval == repeat_interval
+  claim result.lifetime == lifetime and result.repeat_interval == repeat_interval
   claim never panics
   claim terminates
 
@@ -95,6 +97,7 @@ pub fn Table.new(
     slots: Slots(capacity),
     roster: Roster(capacity),
     lengths: HashLengths.of(lengths),
+    lifetime,
     repeat_interval,
   }
 }
@@ -143,16 +146,48 @@ pub fn Table.last_heard_in_full(self, call: CallSign) -> Time? {
   @roster.heard_in_full(try @slots.id_of(call))
 }
 
-// Sets the time, in seconds, at which everything happens from now on.
-pub fn Table.set_time(edit self, now: Int) fails EarlierTime {
+// Sets the time, in seconds, at which everything happens from now on. Forgets the stations that are
+// in no conversation and have gone unheard for the lifetime, and returns how many there were.
+pub fn Table.set_time(edit self, now: Int) -> Int fails EarlierTime {
   claim fails == (now < (old self).now())
-  claim if succeeds { @now() == now } else { identical(self, old self) }
+  claim if fails EarlierTime(refusal) { refusal.given == now and refusal.now == @now() }
+  claim if succeeds {
+    @now() == now and result == (old self).size() - @size()
+  } else {
+    identical(self, old self)
+  }
+
+  claim if succeeds {
+    every call: CallSign {
+      @has(call) == ((old self).has(call) and not (old self).is_expired(call, now))
+    }
+  }
+
+  claim every call: CallSign {
+    @conversation_count(call) == (old self).conversation_count(call)
+  }
+
+  claim every call: CallSign {
+    if (old self).conversation_count(call) > 0 { @has(call) }
+  }
+
+  claim @has_heard_nobody(old self) and @has_heard_nobody_in_full(old self)
   claim never allocates
   claim never panics
   claim terminates
 
   if now < @roster.now { fail EarlierTime { given: now, now: @roster.now } }
   @roster.set_time(now)
+  lifetime = @lifetime else return 0
+
+  size_before = @roster.size
+  while @roster.oldest() is some(oldest) and @roster.quiet_for(oldest) >= lifetime {
+    decreases @roster.size
+
+    _ = drop_station(edit @slots, edit @roster, oldest)
+  }
+
+  size_before - @roster.size
 }
 
 // Remembers a call sign that was heard in full. If a new one needs room, this drops and returns the
@@ -223,7 +258,7 @@ pub fn Table.end_conversation(edit self, call: CallSign) fails NotInConversation
   claim if succeeds and @conversation_count(call) == 0 {
     @has_just_heard(old self, call)
   } else {
-    every other: CallSign { @last_heard(other) == (old self).last_heard(other) }
+    @has_heard_nobody(old self)
   }
 
   claim never allocates
@@ -352,6 +387,20 @@ pub fn Table.recommend(self, call: CallSign) -> Recommendation {
 
 // The rest of this file defines the words that the claims use. None of it is compiled.
 
+// The array and the roster have the same stations, under the same ids.
+spec fn have_same_stations(slots: Slots, roster: Roster) -> Bool {
+  slots.size() == roster.size
+    and slots.capacity() == roster.capacity()
+    and (every call: CallSign {
+      if slots.stored_id(call) is some(id) { roster.station(id).packed == call.packed }
+    })
+    and every call: CallSign {
+      every id: StationId {
+        if roster.station(id).packed == call.packed { slots.stored_id(call) == id }
+      }
+    }
+}
+
 // Whether a station is remembered. This looks through the whole array, and trusts no search.
 pub spec fn Table.has(self, call: CallSign) -> Bool { @slots.has(call) }
 
@@ -409,13 +458,36 @@ pub spec fn Table.last_heard(self, call: CallSign) -> Int {
   if @slots.stored_id(call) is some(id) { @roster.last_heard(id) } else { 0 }
 }
 
-// This station has been heard later than all the others, and none of them has changed its place.
+// The time when a remembered station last counted as heard.
+pub spec fn Table.heard_at(self, call: CallSign) -> Int {
+  if @slots.stored_id(call) is some(id) { @roster.heard_at(id) } else { 0 }
+}
+
+// Whether a station's lifetime is over by this time, if it isn't heard again.
+pub spec fn Table.is_expired(self, call: CallSign, time: Int) -> Bool {
+  @lifetime is some(lifetime)
+    and @conversation_count(call) == 0
+    and @heard_at(call) + lifetime <= time
+}
+
+// This station has been heard now, and later than all the others. None of them has changed its
+// place or its time.
 pub spec fn Table.has_just_heard(self, before: Table, call: CallSign) -> Bool {
-  every other: CallSign {
+  @heard_at(call) == @now() and every other: CallSign {
     if other != call and @has(other) {
-      @last_heard(other) == before.last_heard(other) and @last_heard(other) < @last_heard(call)
+      @is_unheard_since(before, other) and @last_heard(other) < @last_heard(call)
     }
   }
+}
+
+pub spec fn Table.has_heard_nobody(self, before: Table) -> Bool {
+  every call: CallSign {
+    if @has(call) { @is_unheard_since(before, call) }
+  }
+}
+
+pub spec fn Table.is_unheard_since(self, before: Table, call: CallSign) -> Bool {
+  @last_heard(call) == before.last_heard(call) and @heard_at(call) == before.heard_at(call)
 }
 
 // This station is in no conversation, and every other that's in none has been heard since.

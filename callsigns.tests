@@ -1,4 +1,6 @@
 import random
+import sim
+import tasks
 import ./helpers { Pick, calls_starting_with, crowded_calls }
 import ./model { Model, hash_value }
 
@@ -153,20 +155,20 @@ test "a refusal says what's wrong" {
 test "an earlier time is refused, and the same one isn't" {
   var table = Table(3, usual_lengths)
   expect table.set_time(-1) fails EarlierTime { given: -1, now: 0 }
-  table.set_time(1000)
+  expect table.set_time(1000) == 0
   earlier = each(999, 0, -1, Int.min_value())
   expect table.set_time(earlier) fails EarlierTime(e) and e.given == earlier and e.now == 1000
 
   _ = table.hear(call("K1ABC"))
   expect table.last_heard_in_full(call("K1ABC")) == 1000
-  table.set_time(1000)
+  expect table.set_time(1000) == 0
 }
 
 test "without limits, time only says when a call sign was last heard in full" {
   (friend, other) = (call("K1ABC"), call("W9XYZ"))
   var table = Table(3, usual_lengths)
   _ = (table.begin_conversation(friend), table.hear(other))
-  table.set_time(1_000_000)
+  expect table.set_time(1_000_000) == 0
   expect table.recommend(friend) == as_hash(136, 10)
   expect table.recommend(other) == as_hash(938, 10)
   expect table.last_heard_in_full(other) == 0 and table.last_heard_in_full(friend) is none
@@ -185,12 +187,116 @@ test "being due comes before being ambiguous at every length" {
   (first, second) = (call("K1ABC"), call("G4AHA"))
   var table = Table(3, [10], repeat_interval: 600)
   _ = (table.hear(first), table.hear(second))
-  table.set_time(599)
+  expect table.set_time(599) == 0
   expect table.recommend(first) == :in_full(:ambiguous_at_every_length)
-  table.set_time(600)
+  expect table.set_time(600) == 0
   expect table.recommend(first) == :in_full(:due)
-  table.set_time(1_000_000)
+  expect table.set_time(1_000_000) == 0
   expect stations(table, 136, 10) == [first, second]
+}
+
+fn table_with_limits(capacity: Capacity = 3) -> Table {
+  Table(capacity, usual_lengths, lifetime: 1800, repeat_interval: 600)
+}
+
+test "a station that has gone quiet is forgotten, and makes no hash ambiguous" {
+  (first, second) = (call("K1ABC"), call("G4AHA"))
+  var table = table_with_limits()
+  _ = table.hear(first)
+  expect table.set_time(1500) == 0
+  _ = table.hear(second)
+  expect table.set_time(1799) == 0
+  expect stations(table, 136, 10) == [first, second]
+  expect table.recommend(second) == as_hash(547, 12)
+
+  expect table.set_time(1800) == 1 and table.size() == 1
+  expect stations(table, 136, 10) == [second] and stations(table, 544, 12).is_empty()
+  expect table.recommend(second) == as_hash(136, 10)
+  expect table.recommend(first) == :in_full(:not_remembered)
+  expect table.last_heard_in_full(first) is none
+}
+
+test "a station in a conversation outlasts its lifetime, and is a rival even when it's due" {
+  (friend, other) = (call("K1ABC"), call("G4AHA"))
+  var table = table_with_limits()
+  _ = table.begin_conversation(friend)
+  expect table.recommend(friend) == :in_full(:due) and table.last_heard_in_full(friend) is none
+
+  _ = table.hear(friend)
+  expect table.set_time(599) == 0 and table.recommend(friend) == as_hash(136, 10)
+  expect table.set_time(600) == 0 and table.recommend(friend) == :in_full(:due)
+  expect table.set_time(100_000) == 0 and stations(table, 136, 10) == [friend]
+
+  _ = table.hear(other)
+  expect table.recommend(other) == as_hash(547, 12)
+  _ = table.hear(friend)
+  expect table.recommend(friend) == as_hash(544, 12) and table.last_heard_in_full(friend) == 100_000
+}
+
+test "ending the last conversation starts the lifetime afresh, but not the repeat interval" {
+  friend = call("W9XYZ")
+  var table = table_with_limits()
+  _ = table.hear(friend)
+  expect table.set_time(700) == 0
+  for _ in 0..2 { _ = table.begin_conversation(friend) }
+  expect table.recommend(friend) == :in_full(:due)
+
+  for time in [3000, 5000] {
+    expect table.set_time(time) == 0
+    table.end_conversation(friend)
+  }
+
+  expect table.recommend(friend) == :in_full(:due) and table.last_heard_in_full(friend) == 0
+  expect table.set_time(6799) == 0 and stations(table, 938, 10) == [friend]
+  expect table.set_time(6800) == 1 and stations(table, 938, 10).is_empty()
+}
+
+test "stations heard in the same second are dropped in order, and a forgotten one leaves room" {
+  friend = call("ZS6A")
+  var table = table_with_limits(2)
+  expect table.set_time(50) == 0
+  for text in ["W9XYZ", "K1ABC", "W9XYZ"] { _ = table.hear(call(text)) }
+  expect table.begin_conversation(friend) == call("K1ABC")
+  expect table.last_heard_in_full(friend) is none and table.recommend(friend) == :in_full(:due)
+
+  expect table.set_time(1850) == 1 and not table.remembers(call("W9XYZ"))
+  expect table.hear(call("G4AHA")) is none and table.size() == 2
+}
+
+test "the time can go to the last second, and never back" {
+  (first, second) = (call("K1ABC"), call("ZS6A"))
+  var table = table_with_limits()
+  expect table.set_time(1000) == 0
+  _ = table.hear(first)
+  for earlier in [999, -1] { expect table.set_time(earlier) fails EarlierTime { .. } }
+  expect table.set_time(1000) == 0
+  _ = table.hear(second)
+  expect table.last_heard_in_full(second) == 1000
+
+  expect table.set_time(Int.max_value()) == 2
+  _ = table.hear(first)
+  expect table.recommend(first) == as_hash(136, 10)
+  expect table.set_time(Int.max_value()) == 0
+}
+
+test "the longest limits run out at the last second, for a station heard at 0" {
+  (early, late, longest) = (call("K1ABC"), call("W9XYZ"), Int.max_value())
+  var table = Table(3, usual_lengths, lifetime: longest, repeat_interval: longest)
+  _ = table.hear(early)
+  expect table.set_time(1) == 0
+  _ = table.hear(late)
+  expect table.set_time(longest - 1) == 0 and table.recommend(early) == as_hash(136, 10)
+  expect table.set_time(longest) == 1 and not table.remembers(early)
+  expect table.recommend(late) == as_hash(938, 10)
+}
+
+test "a limit of less than a second panics, as a capacity of 0 does" {
+  bad = each(0, -1, Int.min_value())
+  (capacity, lifetime, repeat_interval) = each((bad, 1, 1), (1, bad, 1), (1, 1, bad))
+  sim.allow_panics(1)
+  expect tasks.isolated(
+    () => Table(capacity, usual_lengths, lifetime, repeat_interval).size()
+  ) fails tasks.StopReport { reason: :panic, .. }
 }
 
 fn expect_same_recommendation(table: Table, model: Model, station: CallSign) {
@@ -240,8 +346,8 @@ fn take_step(edit table: Table, edit model: Model, calls: [CallSign], step: Step
     }
     :wait(seconds) => {
       now = model.now + seconds
-      if model.set_time(now) {
-        table.set_time(now)
+      if model.set_time(now) is some(forgotten) {
+        expect table.set_time(now) == forgotten
       } else {
         expect table.set_time(now) fails EarlierTime { .. }
       }
@@ -264,12 +370,13 @@ type SomeLengths = List<HashLength> where not it.is_empty()
 test "the table agrees with a plain list" (
   capacity: SmallCapacity,
   lengths: SomeLengths,
+  lifetime: ShortPeriod?,
   repeat_interval: ShortPeriod?,
   steps: List<Step>,
 ) {
   calls = crowded_calls()
-  var table = Table(capacity, lengths, repeat_interval)
-  var model = Model { capacity, lengths: lengths.map(n => Int(n)), repeat_interval }
+  var table = Table(capacity, lengths, lifetime, repeat_interval)
+  var model = Model { capacity, lengths: lengths.map(n => Int(n)), lifetime, repeat_interval }
   for step in steps { take_step(edit table, edit model, calls, step) }
 
   for station in calls {
@@ -283,10 +390,11 @@ test "the table agrees with a plain list" (
 // Generated lists are too short to turn a table over many times.
 test "the table still agrees after a long run" {
   capacity = each(1, 2, 3, 8, 9, 20)
+  lifetime: Period? = each(none, some(25))
   repeat_interval: Period? = each(none, some(15))
   calls = crowded_calls()
-  var table = Table(capacity, [1, 3, 10, 13, 22], repeat_interval)
-  var model = Model { capacity, lengths: [1, 3, 10, 13, 22], repeat_interval }
+  var table = Table(capacity, [1, 3, 10, 13, 22], lifetime, repeat_interval)
+  var model = Model { capacity, lengths: [1, 3, 10, 13, 22], lifetime, repeat_interval }
   var rng = random.new(u64(capacity))
   for _ in 0..2400 {
     pick = rng.below(calls.size)

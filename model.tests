@@ -1,22 +1,33 @@
-// A slow, plain version of the table, written from SPEC.md. It calls none of the package's code.
+// A slow, plain version of the table, written from the requirements. It calls none of the package's
+// code.
 
 import ./call_sign { CallSign }
 
 pub data Model {
   capacity: Int,
   lengths: List<Int>,
+  lifetime: Int? = none,
   repeat_interval: Int? = none,
   stations: List<CallSign> = [],  // In the order that they were last heard, oldest first.
   talking: List<CallSign> = [],   // Once for each conversation.
   now: Int = 0,
+  heard_at: Map<CallSign, Int> = Map(),
   heard_in_full: Map<CallSign, Int> = Map(),
 }
 
-// Returns false if the time is refused.
-pub fn Model.set_time(edit self, now: Int) -> Bool {
-  if now < @now { return false }
+// Returns how many stations were forgotten, or none if the time is refused.
+pub fn Model.set_time(edit self, now: Int) -> Int? {
+  if now < @now { return none }
   @now = now
-  true
+  lifetime = @lifetime else return 0
+  quiet = @stations.filter(call => not @talking.has(call) and @heard_at[call] <= now - lifetime)
+  for call in quiet { @forget(call) }
+  quiet.size
+}
+
+fn Model.forget(edit self, call: CallSign) {
+  @stations.retain(station => station != call)
+  _ = (@heard_at.swap_remove(call), @heard_in_full.swap_remove(call))
 }
 
 pub fn Model.has_room_for(self, call: CallSign) -> Bool {
@@ -31,9 +42,10 @@ pub fn Model.hear(edit self, call: CallSign) -> CallSign? {
 fn Model.count_as_heard(edit self, call: CallSign) -> CallSign? {
   @stations.retain(station => station != call)
   @stations.push(call)
+  @heard_at[call] = @now
   if @stations.size <= @capacity { return none }
-  dropped = @stations.remove(try @stations.find_where(station => not @talking.has(station)))
-  _ = @heard_in_full.swap_remove(dropped)
+  dropped = try @stations.first_where(station => not @talking.has(station))
+  @forget(dropped)
   dropped
 }
 

@@ -19,6 +19,7 @@ const never_heard = -1
 type Entry {
   packed: u64,
   conversations: Size,
+  quiet_since: Time,  // When it last counted as heard, whether in full or not.
   heard_in_full: TimeOrNever,
   older: StationId,
   newer: StationId,
@@ -46,7 +47,8 @@ pub type Roster {
   turns: ProofOnly<Turns>,
 } where size < entries.size
   claim @entries.size <= 1 << 32
-  claim every entry in @entries { entry.packed <= max_packed and entry.heard_in_full <= @now }
+  claim every entry in @entries { entry.packed <= max_packed }
+  claim every entry in @entries { entry.quiet_since <= @now and entry.heard_in_full <= @now }
   claim @entries[anchor].packed == nobody
   claim every entry in @entries {
     if entry.packed == nobody { entry.conversations == 0 }
@@ -74,6 +76,15 @@ pub type Roster {
   claim every a in 0..@entries.size {
     every b in 0..a {
       if @is_in_use(a) and @is_in_use(b) { @turns.of[a] != @turns.of[b] }
+    }
+  }
+
+  // A later turn never has an earlier time.
+  claim every a in 0..@entries.size {
+    every b in 0..@entries.size {
+      if @is_in_use(a) and @is_in_use(b) and @turns.of[a] < @turns.of[b] {
+        @entries[a].quiet_since <= @entries[b].quiet_since
+      }
     }
   }
 
@@ -107,7 +118,7 @@ pub spec fn Roster.is_in_use(self, id: Int) -> Bool {
 
 pub spec data Station { packed: Int, conversations: Int = 0, heard_in_full: Time? = none }
 
-// What an entry holds, apart from its links.
+// What an entry holds, apart from its links and when it last counted as heard.
 pub spec fn Roster.station(self, id: Int) -> Station {
   if not @is_in_use(id) { return Station { packed: 0 } }
   Entry { packed, conversations, heard_in_full, .. } = @entries[id]
@@ -116,16 +127,22 @@ pub spec fn Roster.station(self, id: Int) -> Station {
 
 pub spec fn Roster.last_heard(self, id: Int) -> Int { @turns.of.get(id) else 0 }
 
-// This entry has been heard later than any other, and no other's turn has changed.
+pub spec fn Roster.heard_at(self, id: Int) -> Int { @entries.get(id)?.quiet_since else 0 }
+
+// This entry has been heard now, and later than any other, and no other's turn has changed.
 pub spec fn Roster.has_just_heard(self, before: Roster, heard: Int) -> Bool {
-  every id: StationId {
+  @heard_at(heard) == @now and every id: StationId {
     (if before.is_in_use(id) { @last_heard(heard) > before.last_heard(id) })
-      and (id == heard or @last_heard(id) == before.last_heard(id))
+      and (id == heard or @has_same_turn(before, id))
   }
 }
 
 pub spec fn Roster.has_same_turns(self, before: Roster) -> Bool {
-  every id: StationId { @last_heard(id) == before.last_heard(id) }
+  every id: StationId { @has_same_turn(before, id) }
+}
+
+spec fn Roster.has_same_turn(self, before: Roster, id: Int) -> Bool {
+  @last_heard(id) == before.last_heard(id) and @heard_at(id) == before.heard_at(id)
 }
 
 spec fn Turns.after_hearing(self, id: Int) -> Turns {
@@ -142,6 +159,7 @@ pub fn Roster.new(capacity: Capacity) -> Roster {
   entries = List.filled_by(capacity + 1, id => Entry {
     packed: nobody,
     conversations: 0,
+    quiet_since: 0,
     heard_in_full: never_heard,
     older: anchor,
     newer: if id == anchor { anchor } else { StationId(id - 1) },
@@ -181,6 +199,7 @@ pub fn Roster.add(edit self, call: CallSign) -> StationId {
   @free = proof_only(Stack { ids: @free.ids[..@free.ids.size - 1] })
   @entries[id].packed = call.packed
   @entries[id].heard_in_full = never_heard
+  @entries[id].quiet_since = @now
   link_as_newest(edit @entries, id)
   @turns = proof_only(@turns.after_hearing(id))
   id
@@ -231,7 +250,15 @@ pub fn Roster.mark_heard(edit self, id: StationId) {
     link_as_newest(edit @entries, id)
   }
 
+  @entries[id].quiet_since = @now
   @turns = proof_only(@turns.after_hearing(id))
+}
+
+// How long it is since a station counted as heard.
+pub fn Roster.quiet_for(self, id: StationId) -> Int {
+  proved require @is_in_use(id)
+
+  @now - @entries[id].quiet_since
 }
 
 pub fn Roster.heard_in_full(self, id: StationId) -> Time? {
@@ -287,6 +314,7 @@ pub fn Roster.end_conversation(edit self, id: StationId) {
   @entries[id].conversations -= 1
   if @entries[id].conversations == 0 {
     link_as_newest(edit @entries, id)
+    @entries[id].quiet_since = @now
     @turns = proof_only(@turns.after_hearing(id))
   }
 }

@@ -42,7 +42,7 @@ fn check_table(capacity: Int) {
 
   // These are README.md's figures. The lower one covers memory that no call below happens to use.
   check(
-    68 * capacity - slack <= made - before <= 92 * capacity + max_rounding,
+    76 * capacity - slack <= made - before <= 100 * capacity + max_rounding,
     "making the table took {(made - before).with_commas()} bytes",
   )
 
