@@ -45,6 +45,24 @@ fn time_nearly_empty(capacity: Int) {
   }
 }
 
+// Only a table with a repeat interval has to look up when a call sign was heard in full.
+fn time_with_limits(capacity: Int, known: [CallSign]) {
+  var table = Table(capacity, [10, 12, 22, 32], lifetime: capacity, repeat_interval: capacity)
+  var now = 0
+  for n in 0..capacity {
+    now += 1
+    _ = table.set_time(now)
+    _ = table.hear(station(n))
+  }
+
+  time("recommend, not due", known, call => table.recommend(call) is :hash(_))
+  time("set the same time", known, _ => table.set_time(now) == 0)
+  time("forget and hear", List.filled_by(calls_per_case, n => station(capacity + n)), call => {
+    now += 1
+    table.set_time(now) == 1 and table.hear(call) is none
+  })
+}
+
 fn main() {
   var rng = random.new(1)
   for capacity in [1000, 100_000, 3_000_000] {
@@ -65,6 +83,7 @@ fn main() {
     time("hear again", known, call => table.hear(call) is none)
     newcomers = List.filled_by(calls_per_case, n => station(capacity + n))
     time("hear and drop", newcomers, call => table.hear(call) is not none)
+    time_with_limits(capacity, known)
   }
 
   for capacity in [1000, 100_000, 3_000_000] { time_nearly_empty(capacity) }

@@ -1,6 +1,7 @@
 // Makes one table with the capacity that it's given, and checks that all of the table's memory is
-// resident from then on. test/memory.sh runs this.
-import callsigns { CallSign, ShortHash, Table }
+// resident from then on, as stations are dropped or else as they're forgotten. test/memory.sh runs
+// this.
+import callsigns { CallSign, Period, ShortHash, Table }
 import io
 
 // Room for this script's own code, stack and buffers.
@@ -34,10 +35,15 @@ fn check_no_growth(made: Int, after: Str) {
   check(growth <= slack, "memory had grown by {growth.with_commas()} bytes after {after}")
 }
 
-fn check_table(capacity: Int) {
+// Also returns how much memory is resident just after the table is made.
+fn make_table(
+  capacity: Int,
+  lifetime: Period? = none,
+  repeat_interval: Period? = none,
+) -> (Table, Int) {
   _ = resident_bytes()  // The first reading takes some memory of its own.
   before = resident_bytes()
-  var table = Table(capacity, [10, 12, 22])
+  table = Table(capacity, [10, 12, 22], lifetime, repeat_interval)
   made = resident_bytes()
 
   // These are README.md's figures. The lower one covers memory that no call below happens to use.
@@ -46,6 +52,25 @@ fn check_table(capacity: Int) {
     "making the table took {(made - before).with_commas()} bytes",
   )
 
+  (table, made)
+}
+
+fn check_forgetting(capacity: Int) {
+  var (table, made) = make_table(capacity, lifetime: 1800, repeat_interval: 600)
+  for n in 0..capacity { _ = table.hear(station(n)) }
+  check(table.set_time(1800) == capacity, "a station wasn't forgotten")
+  for n in capacity..2 * capacity {
+    check(table.hear(station(n)) is none, "a station was dropped")
+  }
+
+  check_no_growth(made, "forgetting every station and hearing others")
+
+  // This also keeps the table from being freed before it's measured.
+  check(table.size() == capacity, "the table isn't full")
+}
+
+fn check_dropping(capacity: Int) {
+  var (table, made) = make_table(capacity)
   for n in 0..capacity { _ = table.hear(station(n)) }
   check_no_growth(made, "filling the table")
 
@@ -89,6 +114,7 @@ fn is_found(table: Table, call: CallSign) -> Bool {
 }
 
 fn main() {
-  [argument] = Env.args() else panic("give one capacity")
-  check_table(argument.to_int() else panic("the capacity isn't a number"))
+  [argument, way] = Env.args() else panic("give a capacity, and `dropping` or `forgetting`")
+  capacity = argument.to_int() else panic("the capacity isn't a number")
+  if way == "forgetting" { check_forgetting(capacity) } else { check_dropping(capacity) }
 }

@@ -1,5 +1,6 @@
 // Turns over a table with room for about as many stations as there are hams, and checks every
-// answer against a plain count of each hash. It also checks that lookups only scan a short stretch.
+// answer against a plain count of each hash. It also checks that lookups only scan a short stretch,
+// and that setting the time only costs as much as the stations that it forgets.
 import callsigns { CallSign, ShortHash, Table }
 
 const capacity = 3_000_000
@@ -26,8 +27,39 @@ fn check_nearly_empty_table() {
   }
 }
 
+// Each of the two timed parts takes a small fraction of its limit, or hours if it crosses the
+// table.
+fn check_forgetting() {
+  var table = Table(capacity, [10, 12, 22], lifetime: 1800, repeat_interval: 600)
+  for n in 0..capacity { _ = table.hear(station(n)) }
+
+  var deadline = Clock.monotonic() + 1s
+  for _ in 0..1000 {
+    for _ in 0..1000 {
+      check(table.set_time(1799) == 0, "a station was forgotten early")
+    }
+
+    check(Clock.monotonic() < deadline, "setting the time is slow when it forgets nobody")
+  }
+
+  check(table.set_time(1800) == capacity and table.size() == 0, "a station wasn't forgotten")
+  for n in 0..capacity {
+    check(table.hear(station(capacity + n)) is none, "a station was dropped")
+  }
+
+  // Stations that are in a conversation aren't looked at either.
+  for n in 0..capacity { _ = table.begin_conversation(station(capacity + n)) }
+  deadline = Clock.monotonic() + 20s
+  for n in 0..1_000_000 {
+    table.end_conversation(station(capacity + n))
+    check(table.set_time(1800 * (n + 2)) == 1, "the wrong number of stations was forgotten")
+    check(Clock.monotonic() < deadline, "setting the time is slow when it forgets one station")
+  }
+}
+
 fn main() {
   check_nearly_empty_table()
+  check_forgetting()
 
   var table = Table(capacity, [10, 22, 64])
   for n in 0..talking { _ = table.begin_conversation(station(n)) }

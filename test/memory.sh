@@ -24,10 +24,12 @@ done
 
 status=0
 for capacity in $capacities; do
-  if ! report=$(tmp/memory "$capacity" 2>&1); then
-    echo "with room for $capacity: $report"
-    status=1
-  fi
+  for way in dropping forgetting; do
+    if ! report=$(tmp/memory "$capacity" "$way" 2>&1); then
+      echo "with room for $capacity, $way: $report"
+      status=1
+    fi
+  done
 done
 
 exit $status
