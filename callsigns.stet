@@ -374,15 +374,20 @@ pub fn Table.recommend(self, call: CallSign) -> Recommendation {
     slots.ambiguity_is_a_rival(@slots, call, length)
   }
 
-  if @repeat_interval is some(interval) {
-    id = @slots.id_of(call) else return :in_full(:not_remembered)
-    heard = @roster.heard_in_full(id) else return :in_full(:due)
-    if @roster.now - heard >= interval { return :in_full(:due) }
+  if @repeat_interval is some(interval) and @needs_repeating(call, interval) {
+    return :in_full(:due)
   }
 
   shared = @slots.most_shared_bits(call, @lengths.shortest()) else return :in_full(:not_remembered)
   length = @lengths.shortest_over(shared) else return :in_full(:ambiguous_at_every_length)
   :hash(ShortHash.of(call, length))
+}
+
+// Whether a station is remembered, and hasn't been heard in full within this interval.
+fn Table.needs_repeating(self, call: CallSign, interval: Period) -> Bool {
+  id = @slots.id_of(call) else return false
+  heard = @roster.heard_in_full(id) else return true
+  @roster.now - heard >= interval
 }
 
 // The rest of this file defines the words that the claims use. None of it is compiled.

@@ -135,7 +135,10 @@ fn Slots.position(self, hash: u64) -> Int {
 pub fn Slots.id_of(self, call: CallSign) -> StationId? {
   claim result == @stored_id(call)
 
-  at = @position(full_hash(call.packed))
+  // The id is at or near home too, so it can be loaded while the search waits for the call signs.
+  hash = full_hash(call.packed)
+  @ids.prefetch(home(hash, @home_shift))
+  at = @position(hash)
   if @calls[at] == call.packed { @ids[at] } else { none }
 }
 
