@@ -181,7 +181,10 @@ pub fn Table.set_time(edit self, now: Int) -> Int fails EarlierTime {
   lifetime = @lifetime else return 0
 
   size_before = @roster.size
+  spec roster_before = @roster
   while @roster.oldest() is some(oldest) and @roster.quiet_for(oldest) >= lifetime {
+    invariant have_same_stations(@slots, @roster) and @roster.size <= size_before
+    invariant @roster.has_only_lost_quiet(roster_before, lifetime)
     decreases @roster.size
 
     _ = drop_station(edit @slots, edit @roster, oldest)
@@ -302,6 +305,17 @@ fn Table.remember(edit self, call: CallSign) -> Remembered {
 }
 
 fn drop_station(edit slots: Slots, edit roster: Roster, id: StationId) -> CallSign {
+  proved require have_same_stations(slots, roster)
+  proved require roster.is_in_use(id) and roster.station(id).conversations == 0
+
+  claim have_same_stations(slots, roster) and (old slots).stored_id(result) == id
+  claim every other: CallSign {
+    slots.stored_id(other) == if other == result { none } else { (old slots).stored_id(other) }
+  }
+
+  claim not roster.is_in_use(id) and roster.size == old roster.size - 1
+  claim roster.is_same_except(old roster, id) and roster.has_same_turns(old roster)
+
   call = roster.call(id)
   slots.remove(call)
   roster.remove(id)

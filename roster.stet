@@ -325,6 +325,20 @@ pub spec fn Roster.is_same_except(self, before: Roster, changed: Int) -> Bool {
     and every id: StationId { id == changed or @station(id) == before.station(id) }
 }
 
+// Nothing has changed, except that some stations are gone. Each of those was in no conversation,
+// and had gone unheard for the lifetime.
+pub spec fn Roster.has_only_lost_quiet(self, before: Roster, lifetime: Int) -> Bool {
+  @capacity() == before.capacity()
+    and @now == before.now
+    and @has_same_turns(before)
+    and every id: StationId {
+      @station(id) == before.station(id)
+        or (not @is_in_use(id)
+          and before.station(id).conversations == 0
+          and @heard_at(id) + lifetime <= @now)
+    }
+}
+
 fn unlink(edit entries: [Entry], id: StationId) {
   proved require id < entries.size and max(entries[id].older, entries[id].newer) < entries.size
 
