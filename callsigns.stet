@@ -453,6 +453,8 @@ pub spec fn Table.is_everyone_talking(self) -> Bool {
   }
 }
 
+pub spec fn Table.forgets_after(self) -> Period? { @lifetime }
+pub spec fn Table.repeats_after(self) -> Period? { @repeat_interval }
 pub spec fn Table.now(self) -> Time { @roster.now }
 
 pub spec fn Table.heard_in_full(self, call: CallSign) -> Time? {

@@ -30,3 +30,20 @@ pub fn is_understood(sender: Table, receiver: Table, call: CallSign) -> Bool {
   received = ShortHash.from_bits(sent.length, sent.value) else return false
   receiver.resolve(received) is :station(found) and found == call
 }
+
+// A receiver heard a call sign when the sender last heard it in full, or since. The sender is told
+// to send its hash, which arrives after a delay. If the receiver's lifetime covers the sender's
+// repeat interval and that delay, it hasn't forgotten the call sign by then.
+pub fn is_not_forgotten(sender: Table, take receiver: Table, call: CallSign, arrival: Int) -> Bool {
+  spec before = old receiver
+  spec heard_it_too = before.heard_at(call) >= (sender.heard_in_full(call) else 0)
+  spec delay = arrival - sender.now()
+  spec waits_long_enough = sender.repeats_after() is some(interval)
+    and not (before.forgets_after() is some(lifetime) and lifetime < interval + delay)
+
+  claim if before.has(call) and heard_it_too and waits_long_enough { result }
+
+  :hash(_) = sender.recommend(call) else return true
+  _ = receiver.set_time(arrival) catch _ {}  // An earlier time is refused, and forgets nobody.
+  receiver.remembers(call)
+}
