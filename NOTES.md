@@ -1,7 +1,7 @@
 # Notes
 
 ## Open questions
-None.
+- Is it acceptable that forgetting many call signs that were chosen to collide is slow? Each costs as much as dropping it does, which grows with the number that collide, so forgetting 100,000 in one call takes about 3 s (0.5 ms for 1,000). I've taken that as no hang under rule 8, since they'd all have to be on the air first, and hearing them took longer. One sweep of the whole array would cap it, at the price of a second way to remove stations.
 
 ## Rules that must always hold
 1. A hash that fits several remembered stations is never presented as one of them. I'm shown all of them, and nobody else.
