@@ -1,23 +1,28 @@
 # Notes
 
 ## Open questions
-- Is it acceptable that forgetting many call signs that were chosen to collide is slow? Each costs as much as dropping it does, which grows with the number that collide, so forgetting 100,000 in one call takes about 3 s (0.5 ms for 1,000). I've taken that as no hang under rule 8, since they'd all have to be on the air first, and hearing them took longer. One sweep of the whole array would cap it, at the price of a second way to remove stations.
+- Should a change of band end conversations? Its ticket says that it forgets "all the stations", but also "just as if their lifetime had run out", and rule 4 says that a station in a conversation is never forgotten. I've kept rule 4: such a station stays, isn't counted as forgotten, and only loses the time when it was last heard in full. To have it forgotten, end its conversations first.
+- Without a repeat interval, should a station that stayed through a change of band be due? The ticket only asks for that with one, so I'm still told to send its hash. That includes my own call sign, if a conversation keeps it, so README.md says to send it in full without asking.
 
 ## Rules that must always hold
 1. A hash that fits several remembered stations is never presented as one of them. I'm shown all of them, and nobody else.
 2. A remembered station is always found by its hash, at any length.
 3. The length that I'm told to send is the shortest allowed one that fits no other remembered station. If there's none, or the call sign is due, I'm told to send it in full.
-4. A station in an active conversation is never dropped to make room, and never forgotten.
+4. A station in an active conversation is never dropped to make room, and never forgotten, even on a change of band.
 5. A call sign comes back as it was heard, and two different call signs are never taken for one.
 6. A table takes no more memory after it's made, however many stations come and go. All that it will ever use is resident by then, at any capacity, and that's at most 100 bytes a station.
 7. Room is made only when the table is full, by dropping the station that has gone unheard for longest, of those in no conversation. A newcomer is refused only if there's no such station.
-8. Nothing that's sent on the air can make a call panic or hang.
+8. Nothing that's sent on the air can make a call panic or hang. Forgetting call signs that were chosen to collide, by time or by a change of band, may be as slow as README.md says. That isn't a hang.
 9. With a repeat interval, I'm never told to send the hash of a call sign unless it was heard in full less than that long ago.
 10. With a lifetime, no station outside a conversation is remembered once it has gone unheard for that long, and time alone removes nobody else.
 11. A table's time never goes back. An earlier time is refused, and changes nothing.
+12. With a repeat interval, after a change of band I'm never told to send the hash of a call sign until it has been heard in full again.
+13. A change of band leaves the table's time, capacity, lengths and limits as they were.
 
 ## Other rules
-- Without a lifetime, a station stays until its room is needed. With or without one, a conversation lasts until the caller ends it.
+- Without a lifetime, a station stays until its room is needed or the band changes. With or without one, a conversation lasts until the caller ends it.
+- A change of band forgets every station that's in no conversation, however lately it was heard, and says how many. It never fails, and may take time in proportion to the capacity. Going back to a band brings nobody back.
+- Nothing that was reported before a change of band counts as heard in full after it. What's reported after it does, even in the same second.
 - Beginning a conversation or ending the last one starts a station's lifetime afresh, but isn't hearing it in full. Resolving does neither.
 - A station that leaves the table loses the time when it was last heard in full.
 - Of stations heard in the same second, the one that was reported first is dropped first.
