@@ -179,18 +179,7 @@ pub fn Table.set_time(edit self, now: Int) -> Int fails EarlierTime {
   if now < @roster.now { fail EarlierTime { given: now, now: @roster.now } }
   @roster.set_time(now)
   lifetime = @lifetime else return 0
-
-  size_before = @roster.size
-  spec roster_before = @roster
-  while @roster.oldest() is some(oldest) and @roster.quiet_for(oldest) >= lifetime {
-    invariant have_same_stations(@slots, @roster) and @roster.size <= size_before
-    invariant @roster.has_only_lost_quiet(roster_before, lifetime)
-    decreases @roster.size
-
-    _ = drop_station(edit @slots, edit @roster, oldest)
-  }
-
-  size_before - @roster.size
+  forget_quiet(edit @slots, edit @roster, lifetime)
 }
 
 // Remembers a call sign that was heard in full. If a new one needs room, this drops and returns the
@@ -302,6 +291,23 @@ fn Table.remember(edit self, call: CallSign) -> Remembered {
   id = @roster.add(call)
   @slots.insert(call, id)
   Remembered { id, dropped }
+}
+
+// Forgets the stations that are in no conversation and have gone unheard for at least this long,
+// and returns how many there were.
+fn forget_quiet(edit slots: Slots, edit roster: Roster, seconds: Int) -> Int {
+  proved require have_same_stations(slots, roster)
+
+  size_before = roster.size
+  while roster.oldest() is some(oldest) and roster.quiet_for(oldest) >= seconds {
+    invariant have_same_stations(slots, roster) and roster.size <= size_before
+    invariant roster.has_only_lost_quiet(old roster, seconds)
+    decreases roster.size
+
+    _ = drop_station(edit slots, edit roster, oldest)
+  }
+
+  size_before - roster.size
 }
 
 fn drop_station(edit slots: Slots, edit roster: Roster, id: StationId) -> CallSign {
