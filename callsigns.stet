@@ -135,7 +135,8 @@ pub fn Table.conversations(self, call: CallSign) -> Int {
   @roster.conversations(id)
 }
 
-// When `hear` was last given a call sign, or none if it hasn't been since the station came in.
+// When `hear` was last given a call sign, or none if it hasn't been since the station came in or
+// since the latest change of band.
 pub fn Table.last_heard_in_full(self, call: CallSign) -> Time? {
   claim result == @heard_in_full(call)
   claim if not @has(call) { result is none }
@@ -180,6 +181,13 @@ pub fn Table.set_time(edit self, now: Int) -> Int fails EarlierTime {
   @roster.set_time(now)
   lifetime = @lifetime else return 0
   forget_quiet(edit @slots, edit @roster, lifetime)
+}
+
+// Forgets every station that's in no conversation, however lately it was heard, and returns how
+// many there were. Those in one stay, but no longer count as heard in full.
+pub fn Table.change_band(edit self) -> Int {
+  @roster.mark_nobody_heard_in_full()
+  forget_quiet(edit @slots, edit @roster, 0)
 }
 
 // Remembers a call sign that was heard in full. If a new one needs room, this drops and returns the

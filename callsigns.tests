@@ -299,6 +299,111 @@ test "a limit of less than a second panics, as a capacity of 0 does" {
   ) fails tasks.StopReport { reason: :panic, .. }
 }
 
+test "after a change of band, the old band's stations are unknown and are nobody's rivals" {
+  (first, newcomer) = (call("K1ABC"), call("G4AHA"))
+  var table = table_with_limits()
+  _ = (table.hear(first), table.hear(call("W9XYZ")))
+  expect table.set_time(100) == 0
+  expect table.change_band() == 2
+  expect table.size() == 0 and stations(table, 136, 10).is_empty()
+  expect table.recommend(first) == :in_full(:not_remembered)
+  expect table.last_heard_in_full(first) is none
+
+  _ = table.hear(newcomer)
+  expect stations(table, 136, 10) == [newcomer] and table.recommend(newcomer) == as_hash(136, 10)
+}
+
+test "an empty table can change band, and going back brings nobody back" {
+  var table = table_with_limits()
+  expect table.change_band() == 0
+  _ = table.hear(call("K1ABC"))
+  expect table.change_band() == 1
+  expect table.change_band() == 0
+  expect stations(table, 136, 10).is_empty()
+}
+
+test "a change of band leaves all the room, and no more" {
+  var table = table_with_limits(2)
+  for text in ["K1ABC", "W9XYZ"] { _ = table.hear(call(text)) }
+  expect table.change_band() == 2
+  for text in ["ZS6A", "G4AHA"] { expect table.hear(call(text)) is none }
+  expect table.hear(call("K1ABC")) == call("ZS6A")
+}
+
+test "a change of band keeps the time and both limits" {
+  station = call("K1ABC")
+  var table = table_with_limits()
+  expect table.set_time(1000) == 0
+  _ = table.hear(station)
+  expect table.change_band() == 1
+  expect table.set_time(999) fails EarlierTime { given: 999, now: 1000 }
+
+  _ = table.hear(station)
+  expect table.last_heard_in_full(station) == 1000
+  expect table.set_time(1599) == 0 and table.recommend(station) == as_hash(136, 10)
+  expect table.set_time(1600) == 0 and table.recommend(station) == :in_full(:due)
+  expect table.set_time(2799) == 0
+  expect table.set_time(2800) == 1
+}
+
+test "only what's reported after a change of band counts as heard in full, in the same second" {
+  friend = call("K1ABC")
+  var table = table_with_limits()
+  expect table.set_time(50) == 0
+  _ = table.hear(friend)
+  expect table.change_band() == 1
+
+  _ = table.begin_conversation(friend)
+  expect table.last_heard_in_full(friend) is none and table.recommend(friend) == :in_full(:due)
+  _ = table.hear(friend)
+  expect table.recommend(friend) == as_hash(136, 10)
+}
+
+test "time and a change of band never forget the same station twice" {
+  var table = table_with_limits()
+  _ = table.hear(call("ZS6A"))
+  expect table.set_time(1000) == 0
+  _ = table.hear(call("K1ABC"))
+  expect table.set_time(1800) == 1
+  expect table.change_band() == 1
+  expect table.set_time(2800) == 0
+}
+
+test "a change of band needs neither limit, and keeps the allowed lengths" {
+  newcomer = call("W9XYZ")
+  var table = Table(3, [12, 22])
+  for text in ["K1ABC", "ZS6A"] { _ = table.hear(call(text)) }
+  expect table.change_band() == 2
+
+  _ = table.hear(newcomer)
+  expect table.set_time(1_000_000) == 0
+  expect table.recommend(newcomer) == as_hash(3753, 12) and stations(table, 544, 12).is_empty()
+}
+
+test "a station in a conversation stays through a change of band, but is due" {
+  friend = call("K1ABC")
+  var table = table_with_limits()
+  expect table.set_time(each(0, 50, Int.max_value())) == 0
+  for _ in 0..2 { _ = table.begin_conversation(friend) }
+  _ = (table.hear(friend), table.hear(call("G4AHA")))
+  expect table.change_band() == 1
+  expect stations(table, 136, 10) == [friend] and table.conversations(friend) == 2
+  expect table.last_heard_in_full(friend) is none and table.recommend(friend) == :in_full(:due)
+
+  _ = table.hear(friend)
+  expect table.recommend(friend) == as_hash(136, 10)
+  for _ in 0..2 { table.end_conversation(friend) }
+  expect table.change_band() == 1 and table.size() == 0
+}
+
+test "without a repeat interval, a station that stays through a change of band isn't due" {
+  friend = call("K1ABC")
+  var table = Table(3, usual_lengths, lifetime: each(none, some(1800)))
+  _ = (table.begin_conversation(friend), table.hear(friend))
+  expect table.change_band() == 0
+  expect table.last_heard_in_full(friend) is none and table.recommend(friend) == as_hash(136, 10)
+}
+
 fn expect_same_recommendation(table: Table, model: Model, station: CallSign) {
   expected: Recommendation = if not model.stations.has(station) {
     :in_full(:not_remembered)
@@ -325,7 +430,7 @@ fn expect_same_matches(table: Table, model: Model, length: HashLength, value: u6
 
 // A negative wait tries to turn the time back.
 type Wait = Int where -2 <= it <= 12
-type Step = hear(Pick) | begin(Pick) | end(Pick) | wait(Wait)
+type Step = hear(Pick) | begin(Pick) | end(Pick) | wait(Wait) | change_band
 
 fn take_step(edit table: Table, edit model: Model, calls: [CallSign], step: Step) {
   match step {
@@ -352,6 +457,7 @@ fn take_step(edit table: Table, edit model: Model, calls: [CallSign], step: Step
         expect table.set_time(now) fails EarlierTime { .. }
       }
     }
+    :change_band => expect table.change_band() == model.change_band()
   }
 
   expect table.size() == model.stations.size
@@ -372,12 +478,16 @@ test "the table agrees with a plain list" (
   lengths: SomeLengths,
   lifetime: ShortPeriod?,
   repeat_interval: ShortPeriod?,
+  changes_band: Bool,
   steps: List<Step>,
 ) {
   calls = crowded_calls()
   var table = Table(capacity, lengths, lifetime, repeat_interval)
   var model = Model { capacity, lengths: lengths.map(n => Int(n)), lifetime, repeat_interval }
-  for step in steps { take_step(edit table, edit model, calls, step) }
+  for step in steps {
+    // Some runs stay on one band, or the table would seldom fill.
+    if changes_band or step is not :change_band { take_step(edit table, edit model, calls, step) }
+  }
 
   for station in calls {
     expect_same_recommendation(table, model, station)
@@ -392,6 +502,7 @@ test "the table still agrees after a long run" {
   capacity = each(1, 2, 3, 8, 9, 20)
   lifetime: Period? = each(none, some(25))
   repeat_interval: Period? = each(none, some(15))
+  changes_band = each(false, true)
   calls = crowded_calls()
   var table = Table(capacity, [1, 3, 10, 13, 22], lifetime, repeat_interval)
   var model = Model { capacity, lengths: [1, 3, 10, 13, 22], lifetime, repeat_interval }
@@ -406,6 +517,10 @@ test "the table still agrees after a long run" {
     }
 
     take_step(edit table, edit model, calls, step)
+    if changes_band and rng.below(40) == 0 {
+      take_step(edit table, edit model, calls, :change_band)
+    }
+
     station = calls[rng.below(calls.size)]
     length = 1 + rng.below(24)
     expect_same_recommendation(table, model, station)

@@ -25,6 +25,14 @@ pub fn Model.set_time(edit self, now: Int) -> Int? {
   quiet.size
 }
 
+// Returns how many stations were forgotten.
+pub fn Model.change_band(edit self) -> Int {
+  left_behind = @stations.filter(call => not @talking.has(call))
+  for call in left_behind { @forget(call) }
+  @heard_in_full = Map()
+  left_behind.size
+}
+
 fn Model.forget(edit self, call: CallSign) {
   @stations.retain(station => station != call)
   _ = (@heard_at.swap_remove(call), @heard_in_full.swap_remove(call))

@@ -276,6 +276,10 @@ pub fn Roster.mark_heard_in_full(edit self, id: StationId) {
   @entries[id].heard_in_full = @now
 }
 
+pub fn Roster.mark_nobody_heard_in_full(edit self) {
+  for edit entry in @entries { entry.heard_in_full = never_heard }
+}
+
 pub fn Roster.conversations(self, id: StationId) -> Size {
   proved require @is_in_use(id)
 
