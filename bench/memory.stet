@@ -1,6 +1,6 @@
 // Makes one table with the capacity that it's given, and checks that all of the table's memory is
-// resident from then on, as stations are dropped or else as they're forgotten. test/memory.sh runs
-// this.
+// resident from then on, as stations are dropped, or else as they're forgotten by time and by a
+// change of band. test/memory.sh runs this.
 import callsigns { CallSign, Period, ShortHash, Table }
 import io
 
@@ -64,6 +64,13 @@ fn check_forgetting(capacity: Int) {
   }
 
   check_no_growth(made, "forgetting every station and hearing others")
+
+  check(table.change_band() == capacity, "a station outlasted a change of band")
+  for n in 2 * capacity..3 * capacity {
+    check(table.hear(station(n)) is none, "a station was dropped on the new band")
+  }
+
+  check_no_growth(made, "changing band and hearing others")
 
   // This also keeps the table from being freed before it's measured.
   check(table.size() == capacity, "the table isn't full")

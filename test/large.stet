@@ -1,6 +1,7 @@
 // Turns over a table with room for about as many stations as there are hams, and checks every
 // answer against a plain count of each hash. It also checks that lookups only scan a short stretch,
-// and that setting the time only costs as much as the stations that it forgets.
+// that setting the time only costs as much as the stations that it forgets, and that a change of
+// band is quick.
 import callsigns { CallSign, ShortHash, Table }
 
 const capacity = 3_000_000
@@ -57,9 +58,23 @@ fn check_forgetting() {
   }
 }
 
+fn check_changing_band() {
+  var table = Table(capacity, [10, 12, 22], lifetime: 1800, repeat_interval: 600)
+  for n in 0..capacity { _ = table.hear(station(n)) }
+
+  deadline = Clock.monotonic() + 5s
+  check(table.change_band() == capacity and table.size() == 0, "a station wasn't forgotten")
+  check(Clock.monotonic() < deadline, "a change of band is slow")
+  for n in 0..capacity {
+    check(not table.remembers(station(n)), "a station from the old band is remembered")
+    check(table.hear(station(capacity + n)) is none, "a station was dropped")
+  }
+}
+
 fn main() {
   check_nearly_empty_table()
   check_forgetting()
+  check_changing_band()
 
   var table = Table(capacity, [10, 22, 64])
   for n in 0..talking { _ = table.begin_conversation(station(n)) }
