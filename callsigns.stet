@@ -302,8 +302,9 @@ fn Table.remember(edit self, call: CallSign) -> Remembered {
 }
 
 // Forgets the stations that are in no conversation and have gone unheard for at least this long,
-// and returns how many there were.
-fn forget_quiet(edit slots: Slots, edit roster: Roster, seconds: Int) -> Int {
+// and returns how many there were. It's inline since `set_time` mostly forgets nobody, and a call
+// would nearly double what that costs.
+inline fn forget_quiet(edit slots: Slots, edit roster: Roster, seconds: Int) -> Int {
   proved require have_same_stations(slots, roster)
 
   size_before = roster.size
