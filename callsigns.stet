@@ -186,6 +186,18 @@ pub fn Table.set_time(edit self, now: Int) -> Int fails EarlierTime {
 // Forgets every station that's in no conversation, however lately it was heard, and returns how
 // many there were. Those in one stay, but no longer count as heard in full.
 pub fn Table.change_band(edit self) -> Int {
+  claim result == (old self).size() - @size()
+  claim every call: CallSign { @has(call) == ((old self).conversation_count(call) > 0) }
+  claim every call: CallSign {
+    @conversation_count(call) == (old self).conversation_count(call)
+  }
+
+  claim every call: CallSign { @heard_in_full(call) is none }
+  claim @has_heard_nobody(old self)
+  claim never allocates
+  claim never panics
+  claim terminates
+
   @roster.mark_nobody_heard_in_full()
   forget_quiet(edit @slots, edit @roster, 0)
 }

@@ -277,6 +277,13 @@ pub fn Roster.mark_heard_in_full(edit self, id: StationId) {
 }
 
 pub fn Roster.mark_nobody_heard_in_full(edit self) {
+  claim @size == old @size and @capacity() == (old self).capacity() and @now == old @now
+  claim every id: StationId {
+    @station(id) == Station { ..(old self).station(id), heard_in_full: none }
+  }
+
+  claim @has_same_turns(old self)
+
   for edit entry in @entries { entry.heard_in_full = never_heard }
 }
 
