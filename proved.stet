@@ -47,3 +47,29 @@ pub fn is_not_forgotten(sender: Table, take receiver: Table, call: CallSign, arr
   _ = receiver.set_time(arrival) catch _ {}  // An earlier time is refused, and forgets nobody.
   receiver.remembers(call)
 }
+
+// The calls that can change a table.
+pub type Event = hear(CallSign) | begin(CallSign) | end(CallSign) | set_time(Int) | change_band
+
+// An operator changes band, and then anything at all happens, except that this call sign isn't
+// heard in full. Nobody on the new band may know it, so with a repeat interval its hash isn't sent.
+pub fn is_hashed_on_new_band(take table: Table, call: CallSign, events: [Event]) -> Bool {
+  claim if (old table).repeats_after() is not none and not events.has(:hear(call)) { not result }
+
+  _ = table.change_band()
+  for at, event in events {
+    invariant table.repeats_after() == (old table).repeats_after()
+    invariant events[..at].has(:hear(call)) or table.heard_in_full(call) is none
+
+    // A call may be refused, and the operator carries on.
+    match event {
+      :hear(station) => _ = table.hear(station) catch _ {}
+      :begin(station) => _ = table.begin_conversation(station) catch _ {}
+      :end(station) => table.end_conversation(station) catch _ {}
+      :set_time(now) => _ = table.set_time(now) catch _ {}
+      :change_band => _ = table.change_band()
+    }
+  }
+
+  table.recommend(call) is :hash(_)
+}
