@@ -1,5 +1,5 @@
 # callsigns
-Operators of a weak-signal radio mode save bits by sending a short hash in place of a call sign. This package remembers the call signs that were heard in full. It resolves a hash of any length back to its station, or to the competing candidates, and tells a sender how short a hash is safe. It can forget stations that have gone quiet, and say when a call sign is due to go in full again. It works in fixed memory, and uses no clock, files or network.
+Operators of a weak-signal radio mode save bits by sending a short hash in place of a call sign. This package remembers the call signs that were heard in full. It resolves a hash of any length back to its station, or to the competing candidates, and tells a sender how short a hash is safe. It can forget stations that have gone quiet, start afresh on a change of band, and say when a call sign is due to go in full again. It works in fixed memory, and uses no clock, files or network.
 
 ## Using it
 Add it to your program with `stet add DIR radio/callsigns`, where DIR is this folder.
@@ -27,6 +27,11 @@ fn main() {
   receive(edit table, 1815, 136)
   send(edit table, 1830, me)
   send(edit table, 1860, me)
+
+  // Nobody on the new band has heard our call sign, so it's due again.
+  _ = table.change_band()
+  send(edit table, 1890, me)
+  send(edit table, 1920, me)
 }
 
 // Set the time before each message, and ask each time, since the answer changes.
@@ -60,6 +65,8 @@ fn receive(edit table: Table, now: Int, bits: u64) {
 1815: it's K1ABC
 1830: send K1ABC in full
 1860: send 136 in 10 bits
+1890: send K1ABC in full
+1920: send 136 in 10 bits
 ```
 demo/main.stet shows a table with no limits, which drops stations to make room. Build it with `stet build demo/main.stet -o tmp/demo`.
 
@@ -67,12 +74,13 @@ demo/main.stet shows a table with no limits, which drops stations to make room. 
 |-|-|
 | `Table(capacity, lengths, lifetime: …, repeat_interval: …)` | Makes a table for 1 to 2^32 - 1 stations. `lengths` lists at least one hash length that the mode can send, each from 1 to 64 bits. Either limit can be left out, and each is from 1 to 2^63 - 1 seconds. Anything else panics. |
 | `set_time(now)` | Sets the time, in whole seconds up to 2^63 - 1, at which everything then happens. It starts at 0. Forgets each station that's in no conversation and has gone unheard for the lifetime or longer, and returns how many. An earlier time fails with `EarlierTime` and changes nothing. |
+| `change_band()` | Forgets every station that's in no conversation, however lately it was heard, and returns how many. Nothing that was reported before it counts as heard in full any more. It never fails, and the table keeps its time, capacity, lengths and limits. |
 | `hear(call)` | Remembers a call sign that was heard in full, or that you sent in full. If it needs room, it drops and returns the station that has gone unheard for longest, of those in no conversation. If all are in one, it fails with `Full` and changes nothing. |
 | `begin_conversation(call)` | Does the same, and keeps the station until the conversation ends. A station can be in several, and each has to be ended. It doesn't count as hearing the call sign in full. |
 | `end_conversation(call)` | Ends one, or fails with `NotInConversation`. After its last, a station counts as just heard, though not in full, and its lifetime starts afresh. |
 | `resolve(hash)` | Gives `:unknown`, `:station(call)` or `:ambiguous(candidates)`, for a hash of any length from 1 to 64. The first candidate is no likelier than the others. It doesn't count as hearing anyone. |
-| `recommend(call)` | Gives the shortest allowed `:hash(hash)` that fits no other remembered station. Otherwise it gives `:in_full`, with the first reason that applies of `:not_remembered`, `:due` and `:ambiguous_at_every_length`. In a table with a repeat interval, a call sign is due unless it was heard in full less than that long ago. A due station still resolves, and still makes other hashes ambiguous. |
-| `last_heard_in_full(call)` | Gives the time of its latest `hear`, which helps to weigh candidates. It's none if the station isn't remembered, or hasn't been heard in full since it last came into the table. |
+| `recommend(call)` | Gives the shortest allowed `:hash(hash)` that fits no other remembered station. Otherwise it gives `:in_full`, with the first reason that applies of `:not_remembered`, `:due` and `:ambiguous_at_every_length`. In a table with a repeat interval, a call sign is due unless it was heard in full less than that long ago, and since the latest change of band. A due station still resolves, and still makes other hashes ambiguous. |
+| `last_heard_in_full(call)` | Gives the time of its latest `hear`, which helps to weigh candidates. It's none if the station isn't remembered, or hasn't been heard in full since it last came into the table, or since the latest change of band. |
 | `remembers(call)`, `conversations(call)`, `size()`, `capacity()` | Say what's in the table. |
 | `CallSign.parse(text)` | Reads 1 to 12 letters, digits and slashes, or fails with `InvalidCallSign`. Small letters count as capitals. |
 | `call.packed`, `CallSign.from_packed(n)` | Convert to and from a u64. |
@@ -82,6 +90,13 @@ A table knows only what it remembers. A station that it never heard, or has drop
 
 Without a repeat interval, `recommend` gives a hash for any call sign that's in the table, so put your own there only once you've sent it in full, and send it in full again now and then for those who missed it.
 
+## Changing band
+Call `change_band()` when you do, or the old band's stations go on making the new band's hashes ambiguous. It works with either limit, both or neither. A forgotten station that turns up again comes in like any newcomer, and going back to a band brings nobody back. What you report after the call counts as heard in full, even in the same second.
+
+**Send your own call sign in full on the new band,** and report it with `hear`. With a repeat interval, `recommend` tells you to. Without one, it still gives a hash if a conversation has kept your call sign in the table, so send it in full without asking.
+
+**A station in a conversation stays,** just as it outlasts its lifetime. It isn't counted as forgotten, still resolves, and still makes other hashes ambiguous. It does lose the time when it was last heard in full, so with a repeat interval it's due. End the conversations that you're leaving behind before you change band, and those stations are forgotten too.
+
 ## Choosing a clock and the limits
 **Use a clock that never steps,** such as the whole seconds of `Clock.monotonic()` since your program started, and not the time of day. After a step back, every time is refused until the clock catches up, and meanwhile nobody is forgotten or becomes due. A step forward forgets stations early, and can't be undone. If the machine sleeps, check that its clock counts that time too.
 
@@ -89,7 +104,7 @@ Without a repeat interval, `recommend` gives a hash for any call sign that's in 
 
 Weak signals get missed. For a receiver to miss n of your repeats in a row and still know you, its lifetime has to be n + 1 times the gap between repeats, with the same margin. That gap is the repeat interval, and then the wait for your next message. The example's 1,800 and 600 allow for one miss, while you keep sending. A longer lifetime has a price, since the more stations are remembered, the more often a stranger's hash is taken for one.
 
-No limits help a receiver that never heard the call sign in full, or that has dropped it to make room. So give a table room for all the stations that it hears in one lifetime.
+No limits help a receiver that never heard the call sign in full, or that has since changed band or dropped it to make room. So give a table room for all the stations that it hears in one lifetime.
 
 ## The hash
 To pack a call sign, start from 0, and for each character multiply by 37 and add its position in `0123456789ABCDEFGHIJKLMNOPQRSTUVWXYZ/`, counting from 1. The full hash is `packed * 0x9E3779B97F4A7C15 - 1` modulo 2^64, and a short hash is its top bits. K1ABC packs to 39474203, and its 10-bit hash is 136.
@@ -97,7 +112,7 @@ To pack a call sign, start from 0, and for each character multiply by 37 and add
 ## Speed and memory
 The packed call signs lie in one array, in order of hash, each at or just after the slot that its hash's top bits name. A lookup reads only the stretch that belongs to its hash.
 
-**A table takes all of its memory when it's made:** 76 to 100 bytes for each station of its capacity. Every page is written then, so it's all resident, and hearing, conversations, setting the time, resolving and recommending add none. An empty table costs as much as a full one, and one that's too large for the machine shows up when it's made. The system may still swap those pages out later. Making a table takes time in proportion to its capacity: one for 3,000,000 takes about 45 ms, and 257 MB.
+**A table takes all of its memory when it's made:** 76 to 100 bytes for each station of its capacity. Every page is written then, so it's all resident, and hearing, conversations, setting the time, changing band, resolving and recommending add none. An empty table costs as much as a full one, and one that's too large for the machine shows up when it's made. The system may still swap those pages out later. Making a table takes time in proportion to its capacity: one for 3,000,000 takes about 45 ms, and 257 MB.
 
 These are nanoseconds for each call on a full table, from bench/main.stet on one x86-64 core.
 
@@ -107,7 +122,7 @@ These are nanoseconds for each call on a full table, from bench/main.stet on one
 | 100,000 | 20 to 60 | 60 | 80 | 70 |
 | 3,000,000 | 50 to 80 | 140 | 190 | 170 |
 
-Setting the time takes about 3 ns at any capacity, and for each station that it forgets, about as long as dropping one. Forgetting 3,000,000 at once takes 0.2 s.
+Setting the time takes about 3 ns at any capacity, and for each station that it forgets, about as long as dropping one. Forgetting 3,000,000 at once takes 0.2 s. A change of band pays the same for each station that it forgets, and also takes time in proportion to the capacity: about 15 ms with room for 3,000,000.
 
 **A nearly empty table is slower at short lengths,** since `resolve` and `recommend` cross every vacant slot that belongs to the hash. For `recommend`, that's the hash at the shortest allowed length. The time grows with the capacity and halves with each bit, so don't make a table far larger than you need. These are for either call, with one station remembered.
 
@@ -117,17 +132,19 @@ Setting the time takes about 3 ns at any capacity, and for each station that it 
 | 100,000 | 50 µs | 6 µs | 120 ns | 5 ns |
 | 3,000,000 | 2 ms | 200 to 300 µs | 3 to 7 µs | 5 ns |
 
-The hash is public, so someone could send call signs that all collide. The answers stay right, but a call then takes time in proportion to the capacity: up to 4 µs for 1,000 stations, and 250 µs for 100,000. `set_time` pays that for each such station that it forgets. If a whole table of them is forgotten at once, that one call takes about 0.5 ms for 1,000, and 3 s for 100,000.
+The hash is public, so someone could send call signs that all collide. The answers stay right, but a call then takes time in proportion to the capacity: up to 4 µs for 1,000 stations, and 250 µs for 100,000. `set_time` and `change_band` pay that for each such station that they forget. If a whole table of them is forgotten at once, that one call takes about 0.5 ms for 1,000, and 3 s for 100,000. If those were heard in rising order of hash, it's 6 to 11 s.
 
 ## What's proved
 These hold for every table, and whichever call signs and hashes arrive.
 - `ShortHash.from_bits` accepts exactly the lengths from 1 to 64 and the values that fit them, and changes neither. A call sign's packed number and its hash are the ones described above, and no two call signs have the same full hash.
 - `resolve` gives one station only if it's the one remembered station that fits the hash, and `:unknown` only if none fits. Otherwise the candidates are exactly those that fit, each given once in order of full hash, and there are at least two.
 - A recommended hash has an allowed length and fits that remembered station alone, and every shorter allowed length fits another too. A remembered call sign is sent in full only if it's due, or every allowed length does.
-- With a repeat interval, a hash is recommended only for a call sign that was heard in full less than that long ago. Any other remembered call sign is given as due. Without one, none is.
-- `last_heard_in_full` gives the time of a station's latest `hear` since it came into the table. No other call gives a station that time, or changes it while the station stays.
+- With a repeat interval, a hash is recommended only for a call sign that was heard in full less than that long ago, and since the latest change of band. Any other remembered call sign is given as due. Without one, none is.
+- `last_heard_in_full` gives the time of a station's latest `hear` since it came into the table. No other call gives a station that time, and only a change of band takes it away while the station stays.
 - Only `set_time` changes the time. It fails exactly when given an earlier one, and then changes nothing.
 - With a lifetime, no station outside a conversation is remembered once it has gone unheard for that long. `set_time` removes nobody else, and returns the number that it removed. Hearing a station, beginning a conversation and ending its last one each start its lifetime afresh, and nothing else does.
+- `change_band` forgets exactly the stations that are in no conversation, and returns how many. Afterward no station has a time when it was last heard in full. The table's time, capacity, lengths and limits are as they were.
+- With a repeat interval, after a change of band no hash is recommended for a call sign until it's given to `hear` again, whatever other calls are made (proved.stet).
 - If a receiver remembers a call sign, and heard it no earlier than the sender last heard it in full, time doesn't make it forget the call sign before a recommended hash arrives. That's so long as its lifetime is at least the sender's repeat interval plus the delay, and the two keep the same time (proved.stet). The advice on missed repeats isn't proved.
 - A receiver who remembers a call sign never resolves the hash that was recommended for it to another station, or to nobody. If it remembers nobody that the sender doesn't, it gets that one station (proved.stet).
 - A station in a conversation is never dropped or forgotten, and only beginning or ending one changes its count of conversations. Ending one fails exactly when the station is in none, and the failure names that station.
@@ -135,7 +152,7 @@ These hold for every table, and whichever call signs and hashes arrive.
 - The station dropped is the one unheard for longest, of those in no conversation. Beginning a conversation counts as hearing a station, and so does ending its last one.
 - `Full` happens exactly when the station is new, the table is at its capacity, and every station in it is in a conversation.
 - `CallSign.parse` accepts exactly the texts described above, and a call sign prints as it was read, in capitals. A refusal gives a true reason, and a bad character that it points to is the first. `CallSign.from_packed` accepts exactly the numbers that spell 1 to 12 characters, and doesn't change them.
-- The array has from 3 to 5 slots for each station of the capacity, and no scan runs off its end. Parsing, hearing, conversations, setting the time, resolving, taking the next candidate and recommending always finish, never allocate memory and never panic, apart from the limit on conversations below. `from_bits` and `from_packed` never panic either.
+- The array has from 3 to 5 slots for each station of the capacity, and no scan runs off its end. Parsing, hearing, conversations, setting the time, changing band, resolving, taking the next candidate and recommending always finish, never allocate memory and never panic, apart from the limit on conversations below. `from_bits` and `from_packed` never panic either.
 
 The proofs say nothing about how long a call takes, or about running out of memory when a table is made or a call sign is printed.
 
@@ -148,7 +165,8 @@ Each of these panics. None can be caused by what's received, so long as it comes
 ## What's only tested
 - That a table's memory is all resident once it's made, and comes to 76 to 100 bytes a station, give or take rounding to pages. test/memory.sh measures a built program on Linux, at capacities from 1 to 3,000,000.
 - That the cost of setting the time follows the stations forgotten, and not the capacity.
+- That a change of band forgets 3,000,000 stations in less than 5 seconds, if they weren't chosen to collide.
 - That the hash spreads similar call signs evenly at 10 bits, that they lie close to their slots, and that a lookup at 22 bits doesn't cross a nearly empty array.
 - The wording of the failures' messages.
 
-The table is also compared with a plain list, on call signs chosen to collide, and test/large.stet turns over and forgets three million stations in the built package. The times, the percentages and the 257 MB above were measured by hand, and no test checks them.
+The table is also compared with a plain list, on call signs chosen to collide, and test/large.stet turns over and forgets three million stations in the built package. The other times, the percentages and the 257 MB above were measured by hand, and no test checks them.
