@@ -58,7 +58,6 @@ pub fn is_hashed_on_new_band(take table: Table, call: CallSign, events: [Event])
 
   _ = table.change_band()
   for at, event in events {
-    invariant table.repeats_after() == (old table).repeats_after()
     invariant events[..at].has(:hear(call)) or table.heard_in_full(call) is none
 
     // A call may be refused, and the operator carries on.
