@@ -135,24 +135,46 @@ Setting the time takes about 3 ns at any capacity, and for each station that it 
 The hash is public, so someone could send call signs that all collide. The answers stay right, but a call then takes time in proportion to the capacity: up to 4 µs for 1,000 stations, and 250 µs for 100,000. `set_time` and `change_band` pay that for each such station that they forget. If a whole table of them is forgotten at once, that one call takes about 0.5 ms for 1,000, and 3 s for 100,000. If those were heard in rising order of hash, it's 6 to 11 s.
 
 ## What's proved
-These hold for every table, and whichever call signs and hashes arrive.
-- `ShortHash.from_bits` accepts exactly the lengths from 1 to 64 and the values that fit them, and changes neither. A call sign's packed number and its hash are the ones described above, and no two call signs have the same full hash.
-- `resolve` gives one station only if it's the one remembered station that fits the hash, and `:unknown` only if none fits. Otherwise the candidates are exactly those that fit, each given once in order of full hash, and there are at least two.
-- A recommended hash has an allowed length and fits that remembered station alone, and every shorter allowed length fits another too. A remembered call sign is sent in full only if it's due, or every allowed length does.
-- With a repeat interval, a hash is recommended only for a call sign that was heard in full less than that long ago, and since the latest change of band. Any other remembered call sign is given as due. Without one, none is.
-- `last_heard_in_full` gives the time of a station's latest `hear` since it came into the table. No other call gives a station that time, and only a change of band takes it away while the station stays.
+These hold for every table, and whichever call signs and hashes arrive. They're about the stations that a table remembers, so a hash from any other station can still resolve to the wrong one.
+
+**Call signs and hashes**
+- `CallSign.parse` accepts exactly the texts described above, and a call sign prints as it was read, in capitals. A refusal gives a true reason, and if that's a bad character, it points to the first.
+- `CallSign.from_packed` accepts exactly the numbers that spell 1 to 12 characters. `ShortHash.from_bits` accepts exactly the lengths from 1 to 64 and the values that fit them. Neither changes what it's given.
+- A call sign's packed number and its hash are the ones described above, and no two call signs have the same full hash.
+
+**Resolving and recommending**
+- `resolve` gives `:unknown` if no station fits the hash, and `:station` if just one does. If several do, it gives each of them once, in order of full hash, and nobody else.
+- A recommended hash is the shortest allowed one that fits that station and no other. A remembered call sign is sent in full only if there's no such hash, or if it's due.
+- With a repeat interval, a remembered call sign is due unless it was heard in full less than that long ago, and since the latest change of band. No hash is recommended while it's due. Without a repeat interval, nothing is ever due.
+
+**Making room**
+- A station that's heard is remembered, unless the call fails with `Full` and changes nothing. That happens exactly when the station is new, the table is at its capacity, and every station in it is in a conversation.
+- A station is dropped only when the table is at its capacity, and the call that drops it returns it. It's the one unheard for longest, of those in no conversation.
+- `size()` is the number of stations remembered, and is never above `capacity()`.
+
+**Conversations**
+- A station in a conversation is never dropped or forgotten.
+- Only beginning or ending a conversation changes a station's count of them. Ending one fails exactly when the station is in none, and the failure names that station.
+
+**Time**
 - Only `set_time` changes the time. It fails exactly when given an earlier one, and then changes nothing.
-- With a lifetime, no station outside a conversation is remembered once it has gone unheard for that long. `set_time` removes nobody else, and returns the number that it removed. Hearing a station, beginning a conversation and ending its last one each start its lifetime afresh, and nothing else does.
-- `change_band` forgets exactly the stations that are in no conversation, and returns how many. Afterward no station has a time when it was last heard in full. The table's time, capacity, lengths and limits are as they were.
-- With a repeat interval, after a change of band no hash is recommended for a call sign until it's given to `hear` again, whatever other calls are made (proved.stet).
-- If a receiver remembers a call sign, and heard it no earlier than the sender last heard it in full, time doesn't make it forget the call sign before a recommended hash arrives. That's so long as its lifetime is at least the sender's repeat interval plus the delay, and the two keep the same time (proved.stet). The advice on missed repeats isn't proved.
-- A receiver who remembers a call sign never resolves the hash that was recommended for it to another station, or to nobody. If it remembers nobody that the sender doesn't, it gets that one station (proved.stet).
-- A station in a conversation is never dropped or forgotten, and only beginning or ending one changes its count of conversations. Ending one fails exactly when the station is in none, and the failure names that station.
-- A station that's heard is remembered, unless the call fails and changes nothing. Nobody is dropped but the station that's returned, and nobody is dropped or refused while `size()` is below `capacity()`. `size()` is the number of stations remembered, and is never above `capacity()`.
-- The station dropped is the one unheard for longest, of those in no conversation. Beginning a conversation counts as hearing a station, and so does ending its last one.
-- `Full` happens exactly when the station is new, the table is at its capacity, and every station in it is in a conversation.
-- `CallSign.parse` accepts exactly the texts described above, and a call sign prints as it was read, in capitals. A refusal gives a true reason, and a bad character that it points to is the first. `CallSign.from_packed` accepts exactly the numbers that spell 1 to 12 characters, and doesn't change them.
-- The array has from 3 to 5 slots for each station of the capacity, and no scan runs off its end. Parsing, hearing, conversations, setting the time, changing band, resolving, taking the next candidate and recommending always finish, never allocate memory and never panic, apart from the limit on conversations below. `from_bits` and `from_packed` never panic either.
+- With a lifetime, no station outside a conversation is remembered once it has gone unheard for that long. `set_time` forgets nobody else, and returns how many it forgot.
+- For its lifetime and for making room, a station counts as heard when it's given to `hear`, begins a conversation or ends its last one, and at no other time.
+- `last_heard_in_full` gives the time of a station's latest `hear`. It gives none if there hasn't been one since the station last came into the table, or since the latest change of band.
+
+**Changing band**
+- `change_band` forgets exactly the stations that are in no conversation, and returns how many. The table's time, capacity, lengths and limits stay as they were.
+- With a repeat interval, no hash is then recommended for a call sign until it's given to `hear` again, whatever other calls are made.
+
+**From a sender to a receiver** (proved.stet)
+
+These are about a receiver that remembers the call sign, and gets the recommended hash's bits intact.
+- It resolves the hash to that station, or to candidates that include it. If it remembers nobody that the sender doesn't, it gets that one station.
+- The call sign's lifetime doesn't run out before the hash arrives, if both of these hold. The receiver heard it the last time that the sender reported it in full, or later. And the receiver's lifetime is at least the sender's repeat interval plus the hash's delay. The proof has both tables on one clock, so the margin for separate clocks isn't proved, and nor is the advice on missed repeats.
+
+**Memory and panics**
+- Parsing, hearing, conversations, setting the time, changing band, resolving, taking the next candidate and recommending always finish, never allocate memory and never panic, apart from the limit on conversations below. `from_bits` and `from_packed` never panic either.
+- The array has from 3 to 5 slots for each station of the capacity, and no scan runs off its end.
 
 The proofs say nothing about how long a call takes, or about running out of memory when a table is made or a call sign is printed.
 
