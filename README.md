@@ -17,8 +17,7 @@ fn main() {
   _ = table.begin_conversation(me)
   send(edit table, 0, me)
 
-  _ = table.set_time(15)
-  _ = table.hear(CallSign.parse("G4AHA"))
+  receive_in_full(edit table, 15, CallSign.parse("G4AHA"))
   send(edit table, 30, me)
   receive(edit table, 45, 136)
   send(edit table, 600, me)
@@ -46,6 +45,11 @@ fn send(edit table: Table, now: Int, call: CallSign) {
   }
 }
 
+fn receive_in_full(edit table: Table, now: Int, call: CallSign) {
+  _ = table.set_time(now)
+  _ = table.hear(call)
+}
+
 fn receive(edit table: Table, now: Int, bits: u64) {
   _ = table.set_time(now)
   received = ShortHash.from_bits(10, bits) else return
@@ -68,7 +72,7 @@ fn receive(edit table: Table, now: Int, bits: u64) {
 1890: send K1ABC in full
 1920: send 136 in 10 bits
 ```
-demo/main.stet shows a table with no limits, which drops stations to make room. Build it with `stet build demo/main.stet -o tmp/demo`.
+That's example/main.stet. demo/main.stet shows a table with no limits, which drops stations to make room. Build it with `stet build demo/main.stet -o tmp/demo`.
 
 | Call | What it does |
 |-|-|
