@@ -12,3 +12,57 @@ test "README.md shows this program, and what it prints" {
   expect readme.contains(concat(["```stet\n", as_imported_by_a_user, "```\n"]))
   expect readme.contains(concat(["```text\n", Console.out, "```\n"]))
 }
+
+fn call(text: Str) -> CallSign { CallSign.parse(text) }
+
+// What the example has printed since this was last called, without the times.
+fn take_printed() -> List<Text> {
+  printed = replace(edit Console.out, []).utf8_lossy()
+  printed.lines().map(line => line.cut(' ').1 else panic("each line begins with its time"))
+}
+
+// An operator who uses a table as the example does.
+type Operator { me: CallSign, table: Table }
+
+fn Operator.new(me: CallSign) -> Operator {
+  Operator { me, table: Table(3, [10, 12, 22], lifetime: 1800, repeat_interval: 600) }
+}
+
+// Returns the line that says what was sent.
+fn Operator.sends(edit self, now: Int) -> Text {
+  send(edit @table, now, @me)
+  take_printed().join("\n")
+}
+
+fn Operator.receives_in_full(edit self, now: Int, station: CallSign) {
+  receive_in_full(edit @table, now, station)
+}
+
+// Returns the lines that say who it is.
+fn Operator.receives(edit self, now: Int, bits: u64) -> List<Text> {
+  receive(edit @table, now, bits)
+  take_printed()
+}
+
+test "being called in full by a third station doesn't stop my call sign from going in full" {
+  var sender = Operator(call("K1ABC")), listener = Operator(call("W9XYZ"))
+  _ = sender.table.begin_conversation(sender.me)
+  var times_in_full = List<Int>(), hashes_sent = 0
+  for now in 0..=7170 by 30 {
+    if now % 300 == 0 { listener.receives_in_full(now, call("G4AHA")) }
+
+    sent = sender.sends(now)
+    if sent == "send K1ABC in full" {
+      times_in_full.push(now)
+      listener.receives_in_full(now, sender.me)
+    } else {
+      hashes_sent += 1
+      expect sent == "send 136 in 10 bits"
+      expect listener.receives(now, 136) == ["it may be K1ABC", "it may be G4AHA"]
+    }
+
+    if now % 300 == 0 { sender.receives_in_full(now, sender.me) }
+  }
+
+  expect times_in_full == List.filled_by(12, n => 600 * n) and hashes_sent == 228
+}
