@@ -66,3 +66,54 @@ test "being called in full by a third station doesn't stop my call sign from goi
 
   expect times_in_full == List.filled_by(12, n => 600 * n) and hashes_sent == 228
 }
+
+type Pick = Int where 0 <= it < 3
+type Wait = Int where 0 <= it <= 700
+type Step = send | sender_hears(Pick) | listener_hears(Pick) | begin(Pick) | end(Pick) | change_band
+
+// The listener gets all that the sender sends, and follows it from band to band. Each also hears
+// stations that the other can't, and those may send any call sign.
+test "a listener who missed none of my messages knows each hash, whatever else we hear" (
+  steps: List<(Wait, Step)>,
+) {
+  calls = [call("K1ABC"), call("G4AHA"), call("ZS6A")]
+  var sender = Operator(calls[0]), listener = Operator(call("W9XYZ"))
+  var now = 0, sent_in_full_on_this_band: Int? = none
+  for (wait, step) in steps + [(0, :send)] {
+    now += wait
+    match step {
+      :send => {
+        sent = sender.sends(now)
+        is_fresh = sent_in_full_on_this_band is some(then) and now - then < 600
+        expect (sent != "send K1ABC in full") == is_fresh
+        if sent.words().list() is ["send", value, "in", length, "bits"] {
+          hash = ShortHash.of(sender.me, length.to_int() else panic("the length is a number"))
+          expect value == "{hash.value}"
+          _ = listener.table.set_time(now)
+          expect may_be(listener.table, hash, sender.me)
+        } else {
+          sent_in_full_on_this_band = now
+          listener.receives_in_full(now, sender.me)
+        }
+      }
+      :sender_hears(pick) => sender.receives_in_full(now, calls[pick])
+      :listener_hears(pick) => listener.receives_in_full(now, calls[pick])
+      :begin(pick) => _ = sender.table.begin_conversation(calls[pick])
+      :end(pick) => if sender.table.conversations(calls[pick]) > 0 {
+        sender.table.end_conversation(calls[pick])
+      }
+      :change_band => {
+        _ = (sender.table.change_band(), listener.table.change_band())
+        sent_in_full_on_this_band = none
+      }
+    }
+  }
+}
+
+fn may_be(table: Table, hash: ShortHash, station: CallSign) -> Bool {
+  match table.resolve(hash) {
+    :unknown => false
+    :station(found) => found == station
+    :ambiguous(candidates) => candidates.has(station)
+  }
+}
