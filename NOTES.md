@@ -18,6 +18,7 @@
 11. A table's time never goes back. An earlier time is refused, and changes nothing.
 12. With a repeat interval, after a change of band I'm never told to send the hash of a call sign until it has been heard in full again.
 13. A change of band leaves the table's time, capacity, lengths and limits as they were.
+14. README.md tells me to report my own call sign only when I send it in full myself, and nothing in it, its example or the demo leads me to do otherwise.
 
 ## Other rules
 - Without a lifetime, a station stays until its room is needed or the band changes. With or without one, a conversation lasts until the caller ends it.
@@ -28,6 +29,6 @@
 - Of stations heard in the same second, the one that was reported first is dropped first.
 - Setting the time takes time in proportion to the stations forgotten, and not to the capacity.
 - A station that was dropped, forgotten, refused or never heard makes no hash ambiguous.
-- Our own call sign gets no special treatment: if it isn't remembered, or is due, it's sent in full.
+- The table gives our own call sign no special treatment, and doesn't know who sent a call sign: every `hear` restarts its repeat interval.
 - The hash stays exactly as README.md gives it, since it's what's sent on the air.
 - A call sign's shape isn't checked, so `///` is accepted.

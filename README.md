@@ -17,9 +17,12 @@ fn main() {
   _ = table.begin_conversation(me)
   send(edit table, 0, me)
 
-  receive_in_full(edit table, 15, CallSign.parse("G4AHA"))
+  receive_in_full(edit table, 15, CallSign.parse("G4AHA"), me)
   send(edit table, 30, me)
   receive(edit table, 45, 136)
+
+  // Someone calls us in full. Our call sign is still due ten minutes after we sent it ourselves.
+  receive_in_full(edit table, 300, CallSign.parse("K1ABC"), me)
   send(edit table, 600, me)
 
   // By now G4AHA has gone quiet.
@@ -45,9 +48,10 @@ fn send(edit table: Table, now: Int, call: CallSign) {
   }
 }
 
-fn receive_in_full(edit table: Table, now: Int, call: CallSign) {
+// Our listeners may not hear whoever else sends our call sign, so only `send` reports that one.
+fn receive_in_full(edit table: Table, now: Int, call: CallSign, me: CallSign) {
   _ = table.set_time(now)
-  _ = table.hear(call)
+  if call != me { _ = table.hear(call) }
 }
 
 fn receive(edit table: Table, now: Int, bits: u64) {
@@ -79,7 +83,7 @@ That's example/main.stet. demo/main.stet shows a table with no limits, which dro
 | `Table(capacity, lengths, lifetime: …, repeat_interval: …)` | Makes a table for 1 to 2^32 - 1 stations. `lengths` lists at least one hash length that the mode can send, each from 1 to 64 bits. Either limit can be left out, and each is from 1 to 2^63 - 1 seconds. Anything else panics. |
 | `set_time(now)` | Sets the time, in whole seconds up to 2^63 - 1, at which everything then happens. It starts at 0. Forgets each station that's in no conversation and has gone unheard for the lifetime or longer, and returns how many. An earlier time fails with `EarlierTime` and changes nothing. |
 | `change_band()` | Forgets every station that's in no conversation, however lately it was heard, and returns how many. Nothing that was reported before it counts as heard in full any more. It never fails, and the table keeps its time, capacity, lengths and limits. |
-| `hear(call)` | Remembers a call sign that was heard in full, or that you sent in full. If it needs room, it drops and returns the station that has gone unheard for longest, of those in no conversation. If all are in one, it fails with `Full` and changes nothing. |
+| `hear(call)` | Remembers a call sign that you sent in full, or another station's that you received in full. **Report your own only when you send it in full yourself.** If it needs room, it drops and returns the station that has gone unheard for longest, of those in no conversation. If all are in one, it fails with `Full` and changes nothing. |
 | `begin_conversation(call)` | Does the same, and keeps the station until the conversation ends. A station can be in several, and each has to be ended. It doesn't count as hearing the call sign in full. |
 | `end_conversation(call)` | Ends one, or fails with `NotInConversation`. After its last, a station counts as just heard, though not in full, and its lifetime starts afresh. |
 | `resolve(hash)` | Gives `:unknown`, `:station(call)` or `:ambiguous(candidates)`, for a hash of any length from 1 to 64. The first candidate is no likelier than the others. It doesn't count as hearing anyone. |
@@ -92,12 +96,17 @@ That's example/main.stet. demo/main.stet shows a table with no limits, which dro
 
 A table knows only what it remembers. A station that it never heard, or has dropped or forgotten, may have the same hash as one that it gives you, and a distant receiver may remember other stations than you do. **At short lengths that's common.** With 1,000 stations remembered, a stranger's hash resolves to one of them about 38% of the time at 10 bits, 19% at 12 bits and 0.02% at 22 bits.
 
+## Your own call sign
+**Report your own call sign with `hear` only when you send it in full yourself,** and never when you receive it. The table can't know who sent a call sign, so it takes every `hear` to mean that your listeners have had the chance to hear it, and restarts its repeat interval. But they may be out of range of a station that calls you. If you reported those calls, you might never be told to go in full. Your listeners would forget you, or never learn of you, and could take your hash for someone else's. The example's `receive_in_full` keeps this rule.
+
+**That doesn't protect other stations' call signs.** Hearing another station's call sign in full restarts that station's repeat interval, though your listeners may not have heard it. So you can be told to send its hash to a listener who doesn't know it.
+
 Without a repeat interval, `recommend` gives a hash for any call sign that's in the table, so put your own there only once you've sent it in full, and send it in full again now and then for those who missed it.
 
 ## Changing band
-Call `change_band()` when you do, or the old band's stations go on making the new band's hashes ambiguous. It works with either limit, both or neither. A forgotten station that turns up again comes in like any newcomer, and going back to a band brings nobody back. What you report after the call counts as heard in full, even in the same second.
+Call `change_band()` when you do, or the old band's stations go on making the new band's hashes ambiguous. It works with either limit, both or neither. A forgotten station that turns up again comes in like any newcomer, and going back to a band brings nobody back. What you report after the call counts as heard in full, even in the same second, so report what you sent or received on the old band before it.
 
-**Send your own call sign in full on the new band,** and report it with `hear`. With a repeat interval, `recommend` tells you to. Without one, it still gives a hash if a conversation has kept your call sign in the table, so send it in full without asking.
+**Send your own call sign in full on the new band,** and only then report it with `hear`, even if someone there has already called you in full. With a repeat interval, `recommend` tells you to. Without one, it still gives a hash if a conversation has kept your call sign in the table, so send it in full without asking.
 
 **A station in a conversation stays,** just as it outlasts its lifetime. It isn't counted as forgotten, still resolves, and still makes other hashes ambiguous. It does lose the time when it was last heard in full, so with a repeat interval it's due. End the conversations that you're leaving behind before you change band, and those stations are forgotten too.
 
@@ -189,6 +198,7 @@ Each of these panics. None can be caused by what's received, so long as it comes
 - Beginning a conversation with a station that's already in 2^56 of them.
 
 ## What's only tested
+- That the example prints what's shown, and keeps the rule about your own call sign: it only sends that as a hash within the repeat interval of sending it in full itself, on the same band.
 - That a table's memory is all resident once it's made, and comes to 76 to 100 bytes a station, give or take rounding to pages. test/memory.sh measures a built program on Linux, at capacities from 1 to 3,000,000.
 - That the cost of setting the time follows the stations forgotten, and not the capacity.
 - That a change of band forgets 3,000,000 stations in less than 5 seconds, if they weren't chosen to collide.

@@ -204,6 +204,9 @@ pub fn Table.change_band(edit self) -> Int {
 
 // Remembers a call sign that was heard in full. If a new one needs room, this drops and returns the
 // station that has gone unheard for longest, of those that aren't in a conversation.
+//
+// Report your own call sign only when you send it in full yourself. This restarts its repeat
+// interval, and your listeners may not hear a station that calls you.
 pub fn Table.hear(edit self, call: CallSign) -> CallSign? fails Full {
   claim if succeeds { @has_taken_in(old self, call, result) } else { identical(self, old self) }
   claim if (old self).has_room_for(call) { succeeds and result is none }

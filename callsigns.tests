@@ -216,6 +216,16 @@ test "a station that has gone quiet is forgotten, and makes no hash ambiguous" {
   expect table.last_heard_in_full(first) is none
 }
 
+test "hearing another station's call sign in full restarts its repeat interval" {
+  other = call("W9XYZ")
+  var table = table_with_limits()
+  _ = table.hear(other)
+  expect table.set_time(500) == 0
+  _ = table.hear(other)
+  expect table.set_time(1099) == 0 and table.recommend(other) == as_hash(938, 10)
+  expect table.set_time(1100) == 0 and table.recommend(other) == :in_full(:due)
+}
+
 test "a station in a conversation outlasts its lifetime, and is a rival even when it's due" {
   (friend, other) = (call("K1ABC"), call("G4AHA"))
   var table = table_with_limits()

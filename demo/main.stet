@@ -1,9 +1,11 @@
 // A short spell on the air, as K1ABC's station sees it.
 import callsigns { CallSign, ShortHash, Table }
 
-fn hear(edit table: Table, text: Str) {
+// Our own call sign only counts when we send it, since our listeners may not hear who calls us.
+fn hear(edit table: Table, text: Str, me: CallSign) {
   call = CallSign.parse(text)
   Console.print("heard {call}")
+  if call == me { return }
   if table.hear(call) is some(dropped) { Console.print("  {dropped} is dropped to make room") }
 }
 
@@ -37,7 +39,7 @@ fn main() {
   send(table, me)
 
   // This station's 10-bit hash is the same as ours.
-  hear(edit table, "G4AHA")
+  hear(edit table, "G4AHA", me)
   receive(table, 10, 136)
   receive(table, 12, 547)
   send(table, me)
@@ -48,7 +50,7 @@ fn main() {
   Console.print("talking with {friend}")
   send(table, friend)
 
-  for text in ["PJ4/K1ABC", "ZS6A"] { hear(edit table, text) }
+  for text in ["PJ4/K1ABC", "ZS6A"] { hear(edit table, text, me) }
   receive(table, 10, 938)
   receive(table, 12, 547)
   table.end_conversation(friend)

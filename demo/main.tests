@@ -43,3 +43,10 @@ test "the demo shows a collision, a longer hash and a conversation that outlasts
     "received 547 in 12 bits, which is nobody that we know",
   ]
 }
+
+test "the demo doesn't report its own call sign when someone else sends it" {
+  me = CallSign.parse("K1ABC")
+  var table = Table(3, [10])
+  with Console = FakeStdout.new() { hear(edit table, "k1abc", me) }
+  expect table.last_heard_in_full(me) is none
+}

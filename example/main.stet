@@ -10,9 +10,12 @@ fn main() {
   _ = table.begin_conversation(me)
   send(edit table, 0, me)
 
-  receive_in_full(edit table, 15, CallSign.parse("G4AHA"))
+  receive_in_full(edit table, 15, CallSign.parse("G4AHA"), me)
   send(edit table, 30, me)
   receive(edit table, 45, 136)
+
+  // Someone calls us in full. Our call sign is still due ten minutes after we sent it ourselves.
+  receive_in_full(edit table, 300, CallSign.parse("K1ABC"), me)
   send(edit table, 600, me)
 
   // By now G4AHA has gone quiet.
@@ -38,9 +41,10 @@ fn send(edit table: Table, now: Int, call: CallSign) {
   }
 }
 
-fn receive_in_full(edit table: Table, now: Int, call: CallSign) {
+// Our listeners may not hear whoever else sends our call sign, so only `send` reports that one.
+fn receive_in_full(edit table: Table, now: Int, call: CallSign, me: CallSign) {
   _ = table.set_time(now)
-  _ = table.hear(call)
+  if call != me { _ = table.hear(call) }
 }
 
 fn receive(edit table: Table, now: Int, bits: u64) {

@@ -35,7 +35,7 @@ fn Operator.sends(edit self, now: Int) -> Text {
 }
 
 fn Operator.receives_in_full(edit self, now: Int, station: CallSign) {
-  receive_in_full(edit @table, now, station)
+  receive_in_full(edit @table, now, station, @me)
 }
 
 // Returns the lines that say who it is.
