@@ -169,7 +169,7 @@ test "without limits, time only says when a call sign was last heard in full" {
   var table = Table(3, usual_lengths)
   _ = (table.begin_conversation(friend), table.hear(other))
   expect table.set_time(1_000_000) == 0
-  expect table.recommend(friend) == as_hash(136, 10)
+  expect table.recommend(friend) == :in_full(:due)
   expect table.recommend(other) == as_hash(938, 10)
   expect table.last_heard_in_full(other) == 0 and table.last_heard_in_full(friend) is none
 }
@@ -406,12 +406,78 @@ test "a station in a conversation stays through a change of band, but is due" {
   expect table.change_band() == 1 and table.size() == 0
 }
 
-test "without a repeat interval, a station that stays through a change of band isn't due" {
+test "ending a conversation after a change of band starts the lifetime afresh, and it's still due" {
+  friend = call("K1ABC")
+  var table = table_with_limits()
+  _ = (table.hear(friend), table.begin_conversation(friend))
+  expect table.change_band() == 0
+  expect table.set_time(100) == 0
+  table.end_conversation(friend)
+  expect table.set_time(1899) == 0 and stations(table, 136, 10) == [friend]
+  expect table.recommend(friend) == :in_full(:due)
+  expect table.set_time(1900) == 1 and stations(table, 136, 10).is_empty()
+}
+
+test "without a repeat interval, a station that stays through a change of band is due" {
   friend = call("K1ABC")
   var table = Table(3, usual_lengths, lifetime: each(none, some(1800)))
-  _ = (table.begin_conversation(friend), table.hear(friend))
+  _ = (table.hear(friend), table.begin_conversation(friend))
+  expect table.recommend(friend) == as_hash(136, 10)
   expect table.change_band() == 0
-  expect table.last_heard_in_full(friend) is none and table.recommend(friend) == as_hash(136, 10)
+  expect table.last_heard_in_full(friend) is none and table.recommend(friend) == :in_full(:due)
+  expect stations(table, 136, 10) == [friend]
+
+  _ = table.hear(friend)
+  expect table.recommend(friend) == as_hash(136, 10)
+  expect table.set_time(1_000_000) == 0 and table.recommend(friend) == as_hash(136, 10)
+}
+
+test "without a repeat interval, a station that only began a conversation is due, and is a rival" {
+  (friend, other) = (call("K1ABC"), call("G4AHA"))
+  var table = Table(3, usual_lengths)
+  _ = table.begin_conversation(friend)
+  expect table.recommend(friend) == :in_full(:due)
+  _ = table.hear(other)
+  expect table.recommend(other) == as_hash(547, 12)
+
+  table.end_conversation(friend)
+  expect table.recommend(friend) == :in_full(:due)
+  _ = table.hear(friend)
+  expect table.recommend(friend) == as_hash(544, 12)
+}
+
+test "without a repeat interval, the reasons for going in full keep their order" {
+  (friend, other) = (call("K1ABC"), call("G4AHA"))
+  var table = Table(3, [10])
+  _ = (table.hear(other), table.begin_conversation(friend))
+  expect table.recommend(friend) == :in_full(:due)
+  expect table.recommend(other) == :in_full(:ambiguous_at_every_length)
+  expect table.recommend(call("W9XYZ")) == :in_full(:not_remembered)
+
+  _ = table.hear(friend)
+  expect table.recommend(friend) == :in_full(:ambiguous_at_every_length)
+}
+
+test "without a repeat interval, a forgotten station that comes back in a conversation is due" {
+  friend = call("K1ABC")
+  var table = Table(3, usual_lengths, lifetime: 1800)
+  _ = table.hear(friend)
+  expect table.set_time(1800) == 1
+  _ = table.begin_conversation(friend)
+  expect table.recommend(friend) == :in_full(:due)
+
+  _ = table.hear(friend)
+  expect table.set_time(100_000) == 0 and table.recommend(friend) == as_hash(136, 10)
+}
+
+test "without a repeat interval, a dropped station that comes back in a conversation is due" {
+  (friend, other) = (call("K1ABC"), call("W9XYZ"))
+  var table = Table(1, usual_lengths)
+  _ = table.hear(friend)
+  expect table.hear(other) == friend
+  expect table.begin_conversation(friend) == other
+  expect table.recommend(friend) == :in_full(:due)
+  expect table.recommend(other) == :in_full(:not_remembered)
 }
 
 fn expect_same_recommendation(table: Table, model: Model, station: CallSign) {
