@@ -403,6 +403,9 @@ pub fn Table.recommend(self, call: CallSign) -> Recommendation {
     every other: CallSign { (@has(other) and hash.fits(other)) == (other == call) }
   }
 
+  // A listener can't know the hash of a call sign that hasn't gone in full.
+  claim if result is :hash(_) { @heard_in_full(call) is not none }
+
   // Someone who has listened for the repeat interval has had the chance to hear it in full.
   claim if result is :hash(_) and @repeat_interval is some(interval) {
     @heard_in_full(call) is some(heard) and @now() - interval < heard <= @now()
@@ -492,9 +495,8 @@ pub spec fn Table.heard_in_full(self, call: CallSign) -> Time? {
 }
 
 pub spec fn Table.is_due(self, call: CallSign) -> Bool {
-  interval = @repeat_interval else return false
   heard = @heard_in_full(call) else return true
-  heard + interval <= @now()
+  @repeat_interval is some(interval) and heard + interval <= @now()
 }
 
 // Each station was last heard in full when it was before. So a newcomer has no such time.

@@ -71,8 +71,9 @@ pub fn Model.end_conversation(edit self, call: CallSign) -> Bool {
 }
 
 pub fn Model.is_due(self, call: CallSign) -> Bool {
+  if not @heard_in_full.has(call) { return true }
   interval = @repeat_interval else return false
-  not (@heard_in_full.get(call) is some(heard) and heard > @now - interval)
+  @heard_in_full[call] <= @now - interval
 }
 
 // The top bits of (packed * multiplier - 1) modulo 2^64, as README.md defines the hash.

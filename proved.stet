@@ -52,13 +52,37 @@ pub fn is_not_forgotten(sender: Table, take receiver: Table, call: CallSign, arr
 pub type Event = hear(CallSign) | begin(CallSign) | end(CallSign) | set_time(Int) | change_band
 
 // An operator changes band, and then anything at all happens, except that this call sign isn't
-// heard in full. Nobody on the new band may know it, so with a repeat interval its hash isn't sent.
+// heard in full. Nobody on the new band may know it, so its hash isn't sent.
 pub fn is_hashed_on_new_band(take table: Table, call: CallSign, events: [Event]) -> Bool {
-  claim if (old table).repeats_after() is not none and not events.has(:hear(call)) { not result }
+  claim if not events.has(:hear(call)) { not result }
 
   _ = table.change_band()
+  make_calls(edit table, events)
+  table.recommend(call) is :hash(_)
+}
+
+// The same goes for a station that isn't in the table, whether it's new, dropped or forgotten, and
+// however it then comes in.
+pub fn is_hashed_as_newcomer(take table: Table, call: CallSign, events: [Event]) -> Bool {
+  claim if not (old table).has(call) and not events.has(:hear(call)) { not result }
+
+  make_calls(edit table, events)
+  table.recommend(call) is :hash(_)
+}
+
+fn make_calls(edit table: Table, events: [Event]) {
+  claim every call: CallSign {
+    if (old table).heard_in_full(call) is none and not events.has(:hear(call)) {
+      table.heard_in_full(call) is none
+    }
+  }
+
   for at, event in events {
-    invariant events[..at].has(:hear(call)) or table.heard_in_full(call) is none
+    invariant every call: CallSign {
+      if (old table).heard_in_full(call) is none and not events[..at].has(:hear(call)) {
+        table.heard_in_full(call) is none
+      }
+    }
 
     // A call may be refused, and the operator carries on.
     match event {
@@ -69,6 +93,13 @@ pub fn is_hashed_on_new_band(take table: Table, call: CallSign, events: [Event])
       :change_band => _ = table.change_band()
     }
   }
+}
 
-  table.recommend(call) is :hash(_)
+// An operator who set no repeat interval never has to send a call sign again just for waiting.
+pub fn falls_due_with_time(take table: Table, call: CallSign, later: Int) -> Bool {
+  claim if (old table).repeats_after() is none { not result }
+
+  was_due = table.recommend(call) is :in_full(:due)
+  _ = table.set_time(later) catch _ {}
+  not was_due and table.recommend(call) is :in_full(:due)
 }
