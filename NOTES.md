@@ -1,8 +1,7 @@
 # Notes
 
 ## Open questions
-- Should a change of band end conversations? Its ticket says that it forgets "all the stations", but also "just as if their lifetime had run out", and rule 4 says that a station in a conversation is never forgotten. I've kept rule 4: such a station stays, isn't counted as forgotten, and only loses the time when it was last heard in full. To have it forgotten, end its conversations first.
-- Without a repeat interval, should a station that stayed through a change of band be due? The ticket only asks for that with one, so I'm still told to send its hash. That includes my own call sign, if a conversation keeps it, so README.md says to send it in full without asking.
+None.
 
 ## Rules that must always hold
 1. A hash that fits several remembered stations is never presented as one of them. I'm shown all of them, and nobody else.
@@ -16,12 +15,13 @@
 9. With a repeat interval, I'm never told to send the hash of a call sign unless it was heard in full less than that long ago.
 10. With a lifetime, no station outside a conversation is remembered once it has gone unheard for that long, and time alone removes nobody else.
 11. A table's time never goes back. An earlier time is refused, and changes nothing.
-12. With a repeat interval, after a change of band I'm never told to send the hash of a call sign until it has been heard in full again.
+12. With or without a repeat interval, I'm never told to send the hash of a call sign that hasn't been heard in full since it last came into the table, and since the latest change of band.
 13. A change of band leaves the table's time, capacity, lengths and limits as they were.
 14. README.md tells me to report my own call sign only when I send it in full myself, and nothing in it, its example or the demo leads me to do otherwise.
+15. Without a repeat interval, time alone never makes a call sign due.
 
 ## Other rules
-- Without a lifetime, a station stays until its room is needed or the band changes. With or without one, a conversation lasts until the caller ends it.
+- Without a lifetime, a station stays until its room is needed or the band changes. With or without one, a conversation lasts until the caller ends it, even through a change of band.
 - A change of band forgets every station that's in no conversation, however lately it was heard, and says how many. It never fails, and may take time in proportion to the capacity. Going back to a band brings nobody back.
 - Nothing that was reported before a change of band counts as heard in full after it. What's reported after it does, even in the same second.
 - Beginning a conversation or ending the last one starts a station's lifetime afresh, but isn't hearing it in full. Resolving does neither.

@@ -87,7 +87,7 @@ That's example/main.stet. demo/main.stet shows a table with no limits, which dro
 | `begin_conversation(call)` | Does the same, and keeps the station until the conversation ends. A station can be in several, and each has to be ended. It doesn't count as hearing the call sign in full. |
 | `end_conversation(call)` | Ends one, or fails with `NotInConversation`. After its last, a station counts as just heard, though not in full, and its lifetime starts afresh. |
 | `resolve(hash)` | Gives `:unknown`, `:station(call)` or `:ambiguous(candidates)`, for a hash of any length from 1 to 64. The first candidate is no likelier than the others. It doesn't count as hearing anyone. |
-| `recommend(call)` | Gives the shortest allowed `:hash(hash)` that fits no other remembered station. Otherwise it gives `:in_full`, with the first reason that applies of `:not_remembered`, `:due` and `:ambiguous_at_every_length`. In a table with a repeat interval, a call sign is due unless it was heard in full less than that long ago, and since the latest change of band. A due station still resolves, and still makes other hashes ambiguous. |
+| `recommend(call)` | Gives the shortest allowed `:hash(hash)` that fits no other remembered station. Otherwise it gives `:in_full`, with the first reason that applies of `:not_remembered`, `:due` and `:ambiguous_at_every_length`. In every table, a call sign is due until it has been heard in full since it last came into the table, and since the latest change of band. With a repeat interval, it's also due once that was that long ago. A due station still resolves, and still makes other hashes ambiguous. |
 | `last_heard_in_full(call)` | Gives the time of its latest `hear`, which helps to weigh candidates. It's none if the station isn't remembered, or hasn't been heard in full since it last came into the table, or since the latest change of band. |
 | `remembers(call)`, `conversations(call)`, `size()`, `capacity()` | Say what's in the table. |
 | `CallSign.parse(text)` | Reads 1 to 12 letters, digits and slashes, or fails with `InvalidCallSign`. Small letters count as capitals. |
@@ -101,14 +101,14 @@ A table knows only what it remembers. A station that it never heard, or has drop
 
 **That doesn't protect other stations' call signs.** Hearing another station's call sign in full restarts that station's repeat interval, though your listeners may not have heard it. So you can be told to send its hash to a listener who doesn't know it.
 
-Without a repeat interval, `recommend` gives a hash for any call sign that's in the table, so put your own there only once you've sent it in full, and send it in full again now and then for those who missed it.
+Without a repeat interval, time never makes a call sign due, so send your own in full again now and then for those who missed it.
 
 ## Changing band
 Call `change_band()` when you do, or the old band's stations go on making the new band's hashes ambiguous. It works with either limit, both or neither. A forgotten station that turns up again comes in like any newcomer, and going back to a band brings nobody back. What you report after the call counts as heard in full, even in the same second, so report what you sent or received on the old band before it.
 
-**Send your own call sign in full on the new band,** and only then report it with `hear`, even if someone there has already called you in full. With a repeat interval, `recommend` tells you to. Without one, it still gives a hash if a conversation has kept your call sign in the table, so send it in full without asking.
+**Send your own call sign in full on the new band,** and only then report it with `hear`, even if someone there has already called you in full. `recommend` tells you to send it, with or without a repeat interval.
 
-**A station in a conversation stays,** just as it outlasts its lifetime. It isn't counted as forgotten, still resolves, and still makes other hashes ambiguous. It does lose the time when it was last heard in full, so with a repeat interval it's due. End the conversations that you're leaving behind before you change band, and those stations are forgotten too.
+**A change of band ends no conversation, and a station in one stays,** just as it outlasts its lifetime. It isn't counted as forgotten, still resolves, and still makes other hashes ambiguous. It does lose the time when it was last heard in full, so it's due. Ending its last conversation afterward starts its lifetime afresh. End the conversations that you're leaving behind before you change band, and those stations are forgotten too.
 
 ## Choosing a clock and the limits
 **Use a clock that never steps,** such as the whole seconds of `Clock.monotonic()` since your program started, and not the time of day. After a step back, every time is refused until the clock catches up, and meanwhile nobody is forgotten or becomes due. A step forward forgets stations early, and can't be undone. If the machine sleeps, check that its clock counts that time too.
@@ -129,11 +129,11 @@ The packed call signs lie in one array, in order of hash, each at or just after 
 
 These are nanoseconds for each call on a full table, from bench/main.stet on one x86-64 core.
 
-| Stations | `resolve` | `recommend` | `recommend`, with a repeat interval | `hear`, dropping another |
-|-:|-:|-:|-:|-:|
-| 1,000 | 15 to 20 | 20 | 25 | 25 |
-| 100,000 | 20 to 60 | 60 | 80 | 70 |
-| 3,000,000 | 50 to 80 | 140 | 190 | 170 |
+| Stations | `resolve` | `recommend` | `hear`, dropping another |
+|-:|-:|-:|-:|
+| 1,000 | 15 to 20 | 25 | 25 |
+| 100,000 | 20 to 60 | 80 | 70 |
+| 3,000,000 | 50 to 80 | 200 | 170 |
 
 Setting the time takes about 3 ns at any capacity, and for each station that it forgets, about as long as dropping one. Forgetting 3,000,000 at once takes 0.2 s. A change of band pays the same for each station that it forgets, and also takes time in proportion to the capacity: about 15 ms with room for 3,000,000.
 
@@ -158,7 +158,8 @@ These hold for every table, and whichever call signs and hashes arrive. They're 
 **Resolving and recommending**
 - `resolve` gives `:unknown` if no station fits the hash, and `:station` if just one does. If several do, it gives each of them once, in order of full hash, and nobody else.
 - A recommended hash is the shortest allowed one that fits that station and no other. A remembered call sign is sent in full only if there's no such hash, or if it's due.
-- With a repeat interval, a remembered call sign is due unless it was heard in full less than that long ago, and since the latest change of band. No hash is recommended while it's due. Without a repeat interval, nothing is ever due.
+- In every table, no hash is recommended for a call sign that hasn't been given to `hear` since it last came into the table, and since the latest change of band, whatever other calls are made. If it's remembered, it's due.
+- With a repeat interval, a remembered call sign is also due once its latest `hear` was that long ago. No hash is recommended while it's due. Without a repeat interval, nobody else is due, and time alone makes nobody due.
 
 **Making room**
 - A station that's heard is remembered, unless the call fails with `Full` and changes nothing. That happens exactly when the station is new, the table is at its capacity, and every station in it is in a conversation.
@@ -177,7 +178,6 @@ These hold for every table, and whichever call signs and hashes arrive. They're 
 
 **Changing band**
 - `change_band` forgets exactly the stations that are in no conversation, and returns how many. The table's time, capacity, lengths and limits stay as they were.
-- With a repeat interval, no hash is then recommended for a call sign until it's given to `hear` again, whatever other calls are made.
 
 **From a sender to a receiver** (proved.stet)
 

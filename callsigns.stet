@@ -76,8 +76,8 @@ pub type Table {
   claim every pub method except [set_time] { @now() == (old self).now() }
 
 // The lengths are those that the mode can send, in any order. With a lifetime, a station that goes
-// unheard for that long is forgotten. With a repeat interval, a call sign has to be sent in full
-// unless it was heard in full less than that long ago.
+// unheard for that long is forgotten. A call sign has to be sent in full until it's been heard in
+// full, and with a repeat interval, again once that was that long ago.
 pub fn Table.new(
   capacity: Capacity,
   lengths: [HashLength],
@@ -421,20 +421,18 @@ pub fn Table.recommend(self, call: CallSign) -> Recommendation {
     slots.ambiguity_is_a_rival(@slots, call, length)
   }
 
-  if @repeat_interval is some(interval) and @needs_repeating(call, interval) {
-    return :in_full(:due)
-  }
-
+  if @needs_sending_in_full(call) { return :in_full(:due) }
   shared = @slots.most_shared_bits(call, @lengths.shortest()) else return :in_full(:not_remembered)
   length = @lengths.shortest_over(shared) else return :in_full(:ambiguous_at_every_length)
   :hash(ShortHash.of(call, length))
 }
 
-// Whether a station is remembered, and hasn't been heard in full within this interval.
-fn Table.needs_repeating(self, call: CallSign, interval: Period) -> Bool {
+// Whether a station is remembered, and either has no time when it was last heard in full or has
+// reached the end of its repeat interval.
+fn Table.needs_sending_in_full(self, call: CallSign) -> Bool {
   id = @slots.id_of(call) else return false
   heard = @roster.heard_in_full(id) else return true
-  @roster.now - heard >= interval
+  @repeat_interval is some(interval) and @roster.now - heard >= interval
 }
 
 // The rest of this file defines the words that the claims use. None of it is compiled.

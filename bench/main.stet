@@ -45,7 +45,7 @@ fn time_nearly_empty(capacity: Int) {
   }
 }
 
-// Only a table with a repeat interval has to look up when a call sign was heard in full.
+// One station is heard each second, so that each new second forgets one.
 fn time_with_limits(capacity: Int, known: [CallSign]) {
   var table = Table(capacity, [10, 12, 22, 32], lifetime: capacity, repeat_interval: capacity)
   var now = 0

@@ -5,7 +5,10 @@ import callsigns { CallSign, ShortHash, Table }
 fn hear(edit table: Table, text: Str, me: CallSign) {
   call = CallSign.parse(text)
   Console.print("heard {call}")
-  if call == me { return }
+  if call != me { report(edit table, call) }
+}
+
+fn report(edit table: Table, call: CallSign) {
   if table.hear(call) is some(dropped) { Console.print("  {dropped} is dropped to make room") }
 }
 
@@ -20,10 +23,13 @@ fn receive(table: Table, length: Int, bits: u64) {
   Console.print("received {bits} in {length} bits, which is {sender}")
 }
 
-fn send(table: Table, call: CallSign) {
+fn send(edit table: Table, call: CallSign) {
   match table.recommend(call) {
     :hash(hash) => Console.print("send {call} as {hash.value} in {hash.length} bits")
-    :in_full(_) => Console.print("send {call} in full")
+    :in_full(_) => {
+      Console.print("send {call} in full")
+      report(edit table, call)
+    }
   }
 }
 
@@ -32,23 +38,23 @@ fn main() {
 
   // Nobody has heard our call sign yet, so it goes in full.
   me = CallSign.parse("K1ABC")
-  send(table, me)
+  send(edit table, me)
 
   // From then on it stays for good, as a conversation that never ends.
   _ = table.begin_conversation(me)
-  send(table, me)
+  send(edit table, me)
 
   // This station's 10-bit hash is the same as ours.
   hear(edit table, "G4AHA", me)
   receive(table, 10, 136)
   receive(table, 12, 547)
-  send(table, me)
+  send(edit table, me)
 
   friend = CallSign.parse("W9XYZ")
-  send(table, friend)
+  send(edit table, friend)
   _ = table.begin_conversation(friend)
   Console.print("talking with {friend}")
-  send(table, friend)
+  send(edit table, friend)
 
   for text in ["PJ4/K1ABC", "ZS6A"] { hear(edit table, text, me) }
   receive(table, 10, 938)

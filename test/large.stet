@@ -83,6 +83,11 @@ fn main() {
     check(table.hear(station(n)) == oldest, "the wrong station was dropped")
   }
 
+  for n in 0..talking {
+    check(table.recommend(station(n)) == :in_full(:due), "a station unheard in full isn't due")
+    _ = table.hear(station(n))
+  }
+
   remembered = List.filled_by(capacity, n => station(if n < talking { n } else { n + capacity }))
   var counts = List.filled(1 << 22, 0)
   for call in remembered { counts[Int(ShortHash.of(call, 22).value)] += 1 }
