@@ -11,7 +11,7 @@ None.
 5. A call sign comes back as it was heard, and two different call signs are never taken for one.
 6. A table takes no more memory after it's made, however many stations come and go. All that it will ever use is resident by then, at any capacity, and that's at most 100 bytes a station.
 7. Room is made only when the table is full, by dropping the station that has gone unheard for longest, of those in no conversation. A newcomer is refused only if there's no such station.
-8. Nothing that's sent on the air can make a call panic or hang. Forgetting call signs that were chosen to collide, by time or by a change of band, may be as slow as README.md says. That isn't a hang.
+8. Nothing that's sent on the air can make a call panic or hang. Call signs that were chosen to collide, or ordinary ones that are ordered or picked by hash, may be as slow as README.md says, even to forget. That isn't a hang.
 9. With a repeat interval, I'm never told to send the hash of a call sign unless it was heard in full less than that long ago.
 10. With a lifetime, no station outside a conversation is remembered once it has gone unheard for that long, and time alone removes nobody else.
 11. A table's time never goes back. An earlier time is refused, and changes nothing.

@@ -147,6 +147,12 @@ Setting the time takes about 3 ns at any capacity, and for each station that it 
 
 The hash is public, so someone could send call signs that all collide. The answers stay right, but a call then takes time in proportion to the capacity: up to 4 µs for 1,000 stations, and 250 µs for 100,000. `set_time` and `change_band` pay that for each such station that they forget. If a whole table of them is forgotten at once, that one call takes about 0.5 ms for 1,000, and 3 s for 100,000. If those were heard in rising order of hash, it's 6 to 11 s.
 
+**Ordinary call signs can be as slow as that, if they're ordered or picked by hash.** A table is slow whenever the stations that it holds at one time are crowded into a narrow range of hashes, and `resolve` lists its candidates in order of hash. So take care when you fill one table from another, or from a list that was saved from one.
+- **In order of hash, rising or falling,** a table that's too small for them all keeps only the latest, which are neighbors. That starts at 2 to 4 times as many call signs as it has room for. Giving 300,000 to a table with room for 30,000 takes 10 to 15 s, and less than 0.1 s in plain sequence. Lookups and forgetting then stay slow until those stations are gone. To avoid it, shuffle them or sort them by `call.packed` first, or give the table room for them all.
+- **The candidates of one hash** are neighbors in any order, so shuffling doesn't help, and nor does having just enough room for them. Give the table as much room as the one that they came from.
+
+Each of those that you give to `hear` counts as heard in full just now, so leave out your own call sign.
+
 ## What's proved
 These hold for every table, and whichever call signs and hashes arrive. They're about the stations that a table remembers, so a hash from any other station can still resolve to the wrong one.
 
@@ -201,7 +207,8 @@ Each of these panics. None can be caused by what's received, so long as it comes
 - That the example prints what's shown, and keeps the rule about your own call sign: it only sends that as a hash within the repeat interval of sending it in full itself, on the same band.
 - That a table's memory is all resident once it's made, and comes to 76 to 100 bytes a station, give or take rounding to pages. test/memory.sh measures a built program on Linux, at capacities from 1 to 3,000,000.
 - That the cost of setting the time follows the stations forgotten, and not the capacity.
-- That a change of band forgets 3,000,000 stations in less than 5 seconds, if they weren't chosen to collide.
+- That a change of band forgets 3,000,000 stations in less than 5 seconds, if their hashes aren't crowded together.
+- That each way to avoid crowding a table, when it's filled from one with 3,000,000 stations, takes less than 10 seconds.
 - That the hash spreads similar call signs evenly at 10 bits, that they lie close to their slots, and that a lookup at 22 bits doesn't cross a nearly empty array.
 - The wording of the failures' messages.
 

@@ -1,8 +1,9 @@
 // Turns over a table with room for about as many stations as there are hams, and checks every
 // answer against a plain count of each hash. It also checks that lookups only scan a short stretch,
-// that setting the time only costs as much as the stations that it forgets, and that a change of
-// band is quick.
+// that setting the time only costs as much as the stations that it forgets, that a change of band
+// is quick, and that so are README.md's ways to fill one table from another.
 import callsigns { CallSign, ShortHash, Table }
+import random
 
 const capacity = 3_000_000
 const talking = 1000
@@ -71,10 +72,41 @@ fn check_changing_band() {
   }
 }
 
+fn candidates(table: Table, length: Int, value: u64) -> List<CallSign> {
+  :ambiguous(all) = table.resolve(ShortHash { length, value }) else panic("too few candidates")
+  all.list()
+}
+
+// This takes a fraction of a second, or far longer than its limit if the table gets crowded.
+fn check_quick_to_hear(calls: [CallSign], room: Int, how: Str) {
+  var table = Table(room, [22])
+  deadline = Clock.monotonic() + 10s
+  for call in calls {
+    _ = table.hear(call)
+    if Clock.monotonic() >= deadline { panic("filling a table is slow {how}") }
+  }
+
+  check(table.size() == min(calls.size, room), "a station wasn't remembered")
+}
+
+fn check_filling_from_another_table() {
+  var source = Table(capacity, [22])
+  for n in 0..capacity { _ = source.hear(station(n)) }
+
+  var all = candidates(source, 1, 0) + candidates(source, 1, 1)
+  check_quick_to_hear(all, capacity, "with room for them all")
+  check_quick_to_hear(all.sorted_by(call => call.packed), capacity / 10, "in order of number")
+  var rng = random.new(1)
+  rng.shuffle(edit all)
+  check_quick_to_hear(all, capacity / 10, "after shuffling")
+  check_quick_to_hear(candidates(source, 3, 5), capacity, "with one hash's candidates")
+}
+
 fn main() {
   check_nearly_empty_table()
   check_forgetting()
   check_changing_band()
+  check_filling_from_another_table()
 
   var table = Table(capacity, [10, 22, 64])
   for n in 0..talking { _ = table.begin_conversation(station(n)) }
