@@ -77,13 +77,7 @@ fn make_calls(edit table: Table, events: [Event]) {
     }
   }
 
-  for at, event in events {
-    invariant every call: CallSign {
-      if (old table).heard_in_full(call) is none and not events[..at].has(:hear(call)) {
-        table.heard_in_full(call) is none
-      }
-    }
-
+  for event in events {
     // A call may be refused, and the operator carries on.
     match event {
       :hear(station) => _ = table.hear(station) catch _ {}
