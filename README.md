@@ -87,7 +87,7 @@ That's example/main.stet. demo/main.stet shows a table with no limits, which dro
 | `begin_conversation(call)` | Does the same, and keeps the station until the conversation ends. A station can be in several, and each has to be ended. It doesn't count as hearing the call sign in full. |
 | `end_conversation(call)` | Ends one, or fails with `NotInConversation`. After its last, a station counts as just heard, though not in full, and its lifetime starts afresh. |
 | `resolve(hash)` | Gives `:unknown`, `:station(call)` or `:ambiguous(candidates)`, for a hash of any length from 1 to 64. The first candidate is no likelier than the others. It doesn't count as hearing anyone. |
-| `recommend(call)` | Gives the shortest allowed `:hash(hash)` that fits no other remembered station. Otherwise it gives `:in_full`, with the first reason that applies of `:not_remembered`, `:due` and `:ambiguous_at_every_length`. In every table, a call sign is due until it has been heard in full since it last came into the table, and since the latest change of band. With a repeat interval, it's also due once that was that long ago. A due station still resolves, and still makes other hashes ambiguous. |
+| `recommend(call)` | Gives the shortest allowed `:hash(hash)` that fits no other remembered station. Otherwise it gives `:in_full`, with the first reason that applies of `:not_remembered`, `:due` and `:ambiguous_at_every_length`. In every table, a call sign is due until it has been heard in full since it last came into the table, and since the latest change of band. With a repeat interval, it's due again once it has gone that long without being heard in full. A due station still resolves, and still makes other hashes ambiguous. |
 | `last_heard_in_full(call)` | Gives the time of its latest `hear`, which helps to weigh candidates. It's none if the station isn't remembered, or hasn't been heard in full since it last came into the table, or since the latest change of band. |
 | `remembers(call)`, `conversations(call)`, `size()`, `capacity()` | Say what's in the table. |
 | `CallSign.parse(text)` | Reads 1 to 12 letters, digits and slashes, or fails with `InvalidCallSign`. Small letters count as capitals. |
@@ -104,7 +104,7 @@ A table knows only what it remembers. A station that it never heard, or has drop
 Without a repeat interval, time never makes a call sign due, so send your own in full again now and then for those who missed it.
 
 ## Changing band
-Call `change_band()` when you do, or the old band's stations go on making the new band's hashes ambiguous. It works with either limit, both or neither. A forgotten station that turns up again comes in like any newcomer, and going back to a band brings nobody back. What you report after the call counts as heard in full, even in the same second, so report what you sent or received on the old band before it.
+Call `change_band()` when you do, or the old band's stations go on making the new band's hashes ambiguous. It works with either limit, both or neither. A forgotten station that turns up again comes in like any newcomer, and going back to a band brings nobody back. What you report after the call counts as heard in full, even in the same second, so don't report anything from the old band after it.
 
 **Send your own call sign in full on the new band,** and only then report it with `hear`, even if someone there has already called you in full. `recommend` tells you to send it, with or without a repeat interval.
 
@@ -149,9 +149,9 @@ The hash is public, so someone could send call signs that all collide. The answe
 
 **Ordinary call signs can be as slow as that, if they're ordered or picked by hash.** A table is slow whenever the stations that it holds at one time are crowded into a narrow range of hashes, and `resolve` lists its candidates in order of hash. So take care when you fill one table from another, or from a list that was saved from one.
 - **In order of hash, rising or falling,** a table that's too small for them all keeps only the latest, which are neighbors. That starts at 2 to 4 times as many call signs as it has room for. Giving 300,000 to a table with room for 30,000 takes 10 to 15 s, and less than 0.1 s in plain sequence. Lookups and forgetting then stay slow until those stations are gone. To avoid it, shuffle them or sort them by `call.packed` first, or give the table room for them all.
-- **The candidates of one hash** are neighbors in any order, so shuffling doesn't help, and nor does having just enough room for them. Give the table as much room as the one that they came from.
+- **The candidates of one short hash** are neighbors in any order, so shuffling doesn't help, and nor does having just enough room for them. Give the table as much room as the one that they came from.
 
-Each of those that you give to `hear` counts as heard in full just now, so leave out your own call sign.
+When you fill a table this way, leave out your own call sign, since all that you give to `hear` count as just heard in full.
 
 ## What's proved
 These hold for every table, and whichever call signs and hashes arrive. They're about the stations that a table remembers, so a hash from any other station can still resolve to the wrong one.

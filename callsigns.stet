@@ -76,8 +76,8 @@ pub type Table {
   claim every pub method except [set_time] { @now() == (old self).now() }
 
 // The lengths are those that the mode can send, in any order. With a lifetime, a station that goes
-// unheard for that long is forgotten. A call sign has to be sent in full until it's been heard in
-// full, and with a repeat interval, again once that was that long ago.
+// unheard for that long is forgotten. A call sign is due until it's been heard in full. With a
+// repeat interval, it's due again once it has gone that long without being heard in full.
 pub fn Table.new(
   capacity: Capacity,
   lengths: [HashLength],
