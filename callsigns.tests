@@ -604,3 +604,94 @@ test "the table still agrees after a long run" {
     expect_same_matches(table, model, length, u64(rng.below(1 << length)))
   }
 }
+
+test "a station that was refused is nobody's rival, and comes in later as a newcomer" {
+  (friend, refused) = (call("K1ABC"), call("G4AHA"))
+  var table = table_with_limits(1)
+  _ = (table.hear(friend), table.begin_conversation(friend))
+  expect table.set_time(100) == 0
+  expect table.hear(refused) fails Full {}
+  expect stations(table, 136, 10) == [friend] and table.recommend(friend) == as_hash(136, 10)
+  expect table.recommend(refused) == :in_full(:not_remembered)
+
+  table.end_conversation(friend)
+  expect table.begin_conversation(refused) == friend
+  expect table.last_heard_in_full(refused) is none and table.recommend(refused) == :in_full(:due)
+}
+
+test "asking about a station doesn't count as hearing it" {
+  (first, second) = (call("K1ABC"), call("W9XYZ"))
+  var table = table_with_limits(2)
+  _ = (table.hear(first), table.hear(second))
+  expect table.set_time(500) == 0
+  expect stations(table, 136, 10) == [first] and table.recommend(first) == as_hash(136, 10)
+  expect table.last_heard_in_full(first) == 0
+  expect table.hear(call("ZS6A")) == first
+
+  expect table.set_time(1799) == 0 and stations(table, 938, 10) == [second]
+  expect table.set_time(1800) == 1 and stations(table, 938, 10).is_empty()
+}
+
+test "failing to end a conversation doesn't count as hearing the station" {
+  (first, second, third) = (call("K1ABC"), call("W9XYZ"), call("ZS6A"))
+  var table = table_with_limits(2)
+  _ = (table.hear(first), table.hear(second))
+  expect table.set_time(1000) == 0
+  expect table.end_conversation(first) fails NotInConversation { .. }
+  expect table.hear(third) == first
+
+  expect table.end_conversation(second) fails NotInConversation { .. }
+  expect table.set_time(1800) == 1 and not table.remembers(second) and table.remembers(third)
+}
+
+test "the lifetime can be shorter than the repeat interval" {
+  (other, friend) = (call("K1ABC"), call("W9XYZ"))
+  var table = Table(3, usual_lengths, lifetime: 100, repeat_interval: 600)
+  _ = (table.hear(other), table.hear(friend), table.begin_conversation(friend))
+  expect table.set_time(99) == 0 and table.recommend(other) == as_hash(136, 10)
+  expect table.set_time(100) == 1 and table.recommend(other) == :in_full(:not_remembered)
+  expect table.recommend(friend) == as_hash(938, 10)
+  expect table.set_time(600) == 0 and table.recommend(friend) == :in_full(:due)
+}
+
+test "the shortest limits run out after one second" {
+  (other, friend) = (call("K1ABC"), call("W9XYZ"))
+  var table = Table(3, usual_lengths, lifetime: 1, repeat_interval: 1)
+  _ = (table.hear(other), table.hear(friend), table.begin_conversation(friend))
+  expect table.set_time(0) == 0 and table.recommend(other) == as_hash(136, 10)
+  expect table.set_time(1) == 1 and table.recommend(other) == :in_full(:not_remembered)
+  expect table.recommend(friend) == :in_full(:due)
+}
+
+test "a hash resolves at a length that the table doesn't allow for sending" {
+  (first, second) = (call("K1ABC"), call("G4AHA"))
+  var table = Table(3, [22])
+  _ = (table.hear(first), table.hear(second))
+  expect stations(table, 136, 10) == [first, second]
+  expect stations(table, 272, 11) == [first] and stations(table, 273, 11) == [second]
+  expect table.recommend(first) == as_hash(557_058, 22)
+}
+
+test "stations that stay through a change of band still take up room, and are still rivals" {
+  (first, second, newcomer) = (call("K1ABC"), call("G4AHA"), call("W9XYZ"))
+  var table = table_with_limits(2)
+  _ = (table.hear(first), table.hear(second))
+  _ = (table.begin_conversation(first), table.begin_conversation(second))
+  expect table.change_band() == 0
+  expect table.hear(newcomer) fails Full {}
+  expect stations(table, 136, 10) == [first, second]
+
+  _ = table.hear(first)
+  expect table.recommend(first) == as_hash(544, 12) and table.recommend(second) == :in_full(:due)
+  table.end_conversation(second)
+  expect table.hear(newcomer) == second and table.recommend(first) == as_hash(136, 10)
+}
+
+test "call signs of any shape are stations, and a leading zero makes a different one" {
+  var table = Table(3, usual_lengths)
+  for text in ["///", "0", "00"] { expect table.hear(call(text)) is none }
+  expect table.size() == 3
+  expect table.recommend(call("///")) == as_hash(236, 10)
+  expect table.recommend(call("0")) == as_hash(632, 10)
+  expect table.recommend(call("00")) == as_hash(496, 10)
+}
