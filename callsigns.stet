@@ -323,7 +323,7 @@ inline fn forget_quiet(edit slots: Slots, edit roster: Roster, seconds: Int) -> 
   proved require have_same_stations(slots, roster)
 
   size_before = roster.size
-  while roster.oldest() is some(oldest) and roster.quiet_for(oldest) >= seconds {
+  while roster.oldest() is some(oldest) and roster.unheard_for(oldest) >= seconds {
     invariant have_same_stations(slots, roster) and roster.size <= size_before
     invariant roster.has_only_lost_quiet(old roster, seconds)
     decreases roster.size
@@ -344,7 +344,7 @@ fn drop_station(edit slots: Slots, edit roster: Roster, id: StationId) -> CallSi
   }
 
   claim not roster.is_in_use(id) and roster.size == old roster.size - 1
-  claim roster.is_same_except(old roster, id) and roster.has_same_turns(old roster)
+  claim roster.is_same_except(old roster, id) and roster.has_heard_nobody(old roster)
 
   call = roster.call(id)
   slots.remove(call)
@@ -504,9 +504,9 @@ pub spec fn Table.has_heard_nobody_in_full(self, before: Table) -> Bool {
   }
 }
 
-// When a remembered station was last heard. The numbers only say which came first.
-pub spec fn Table.last_heard(self, call: CallSign) -> Int {
-  if @slots.stored_id(call) is some(id) { @roster.last_heard(id) } else { 0 }
+// The turn on which a remembered station last counted as heard. Turns only say who came first.
+pub spec fn Table.turn(self, call: CallSign) -> Int {
+  if @slots.stored_id(call) is some(id) { @roster.turn(id) } else { 0 }
 }
 
 // The time when a remembered station last counted as heard.
@@ -521,12 +521,11 @@ pub spec fn Table.is_expired(self, call: CallSign, time: Int) -> Bool {
     and @heard_at(call) + lifetime <= time
 }
 
-// This station has been heard now, and later than all the others. None of them has changed its
-// place or its time.
+// This station has been heard now, and later than all the others. None of them has been heard.
 pub spec fn Table.has_just_heard(self, before: Table, call: CallSign) -> Bool {
   @heard_at(call) == @now() and every other: CallSign {
     if other != call and @has(other) {
-      @is_unheard_since(before, other) and @last_heard(other) < @last_heard(call)
+      @is_unheard_since(before, other) and @turn(other) < @turn(call)
     }
   }
 }
@@ -538,14 +537,14 @@ pub spec fn Table.has_heard_nobody(self, before: Table) -> Bool {
 }
 
 pub spec fn Table.is_unheard_since(self, before: Table, call: CallSign) -> Bool {
-  @last_heard(call) == before.last_heard(call) and @heard_at(call) == before.heard_at(call)
+  @turn(call) == before.turn(call) and @heard_at(call) == before.heard_at(call)
 }
 
 // This station is in no conversation, and every other that's in none has been heard since.
 pub spec fn Table.is_unheard_for_longest(self, call: CallSign) -> Bool {
   @conversation_count(call) == 0 and every other: CallSign {
     if other != call and @has(other) and @conversation_count(other) == 0 {
-      @last_heard(call) < @last_heard(other)
+      @turn(call) < @turn(other)
     }
   }
 }

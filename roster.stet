@@ -4,6 +4,10 @@
 // they were last heard, so that hearing a station and finding the oldest both take constant time.
 // A station in a conversation is taken out of the ring, so the search for room never meets it.
 // The entries that hold no station are on a stack, which is linked by their `newer` fields.
+//
+// Each time that a station counts as heard, whether in full or not, it gets a time and a turn. The
+// time, `heard_at`, decides when it's forgotten. The turn decides who's dropped first, since many
+// stations can be heard in one second. Only the proofs keep turns, and the code has the ring.
 
 import ./call_sign { CallSign, max_packed }
 import ./slots { Capacity, StationId }
@@ -19,7 +23,7 @@ const never_heard = -1
 type Entry {
   packed: u64,
   conversations: Size,
-  quiet_since: Time,  // When it last counted as heard, whether in full or not.
+  heard_at: Time,
   heard_in_full: TimeOrNever,
   older: StationId,
   newer: StationId,
@@ -31,8 +35,7 @@ const anchor: StationId = 0
 // What a free entry holds in place of a call sign.
 const nobody: u64 = 0
 
-// The turn on which each entry was last heard, by a count that only goes up. Only the proofs keep
-// this.
+// Each entry's turn, by a count that only goes up.
 spec data Turns { latest: Int, of: List<Int> }
 
 // The ids of the free entries, from the bottom of the stack up. Only the proofs keep this.
@@ -48,7 +51,7 @@ pub type Roster {
 } where size < entries.size
   claim @entries.size <= 1 << 32
   claim every entry in @entries { entry.packed <= max_packed }
-  claim every entry in @entries { entry.quiet_since <= @now and entry.heard_in_full <= @now }
+  claim every entry in @entries { entry.heard_at <= @now and entry.heard_in_full <= @now }
   claim @entries[anchor].packed == nobody
   claim every entry in @entries {
     if entry.packed == nobody { entry.conversations == 0 }
@@ -83,7 +86,7 @@ pub type Roster {
   claim every a in 0..@entries.size {
     every b in 0..@entries.size {
       if @is_in_use(a) and @is_in_use(b) and @turns.of[a] < @turns.of[b] {
-        @entries[a].quiet_since <= @entries[b].quiet_since
+        @entries[a].heard_at <= @entries[b].heard_at
       }
     }
   }
@@ -92,7 +95,7 @@ pub type Roster {
   claim every a in 0..@entries.size {
     every b in 0..@entries.size {
       if @is_linked(a) and @is_linked(b) and @turns.of[a] < @turns.of[b] {
-        @turns.of[a] < @last_heard(@entries[a].newer) <= @turns.of[b]
+        @turns.of[a] < @turn(@entries[a].newer) <= @turns.of[b]
       }
     }
   }
@@ -125,24 +128,24 @@ pub spec fn Roster.station(self, id: Int) -> Station {
   Station { packed, conversations, heard_in_full: Time.of(heard_in_full) }
 }
 
-pub spec fn Roster.last_heard(self, id: Int) -> Int { @turns.of.get(id) else 0 }
+pub spec fn Roster.turn(self, id: Int) -> Int { @turns.of.get(id) else 0 }
 
-pub spec fn Roster.heard_at(self, id: Int) -> Int { @entries.get(id)?.quiet_since else 0 }
+pub spec fn Roster.heard_at(self, id: Int) -> Int { @entries.get(id)?.heard_at else 0 }
 
-// This entry has been heard now, and later than any other, and no other's turn has changed.
+// This entry has been heard now, and later than any other, and no other has been heard.
 pub spec fn Roster.has_just_heard(self, before: Roster, heard: Int) -> Bool {
   @heard_at(heard) == @now and every id: StationId {
-    (if before.is_in_use(id) { @last_heard(heard) > before.last_heard(id) })
-      and (id == heard or @has_same_turn(before, id))
+    (if before.is_in_use(id) { @turn(heard) > before.turn(id) })
+      and (id == heard or @is_unheard_since(before, id))
   }
 }
 
-pub spec fn Roster.has_same_turns(self, before: Roster) -> Bool {
-  every id: StationId { @has_same_turn(before, id) }
+pub spec fn Roster.has_heard_nobody(self, before: Roster) -> Bool {
+  every id: StationId { @is_unheard_since(before, id) }
 }
 
-spec fn Roster.has_same_turn(self, before: Roster, id: Int) -> Bool {
-  @last_heard(id) == before.last_heard(id) and @heard_at(id) == before.heard_at(id)
+spec fn Roster.is_unheard_since(self, before: Roster, id: Int) -> Bool {
+  @turn(id) == before.turn(id) and @heard_at(id) == before.heard_at(id)
 }
 
 spec fn Turns.after_hearing(self, id: Int) -> Turns {
@@ -159,7 +162,7 @@ pub fn Roster.new(capacity: Capacity) -> Roster {
   entries = List.filled_by(capacity + 1, id => Entry {
     packed: nobody,
     conversations: 0,
-    quiet_since: 0,
+    heard_at: 0,
     heard_in_full: never_heard,
     older: anchor,
     newer: if id == anchor { anchor } else { StationId(id - 1) },
@@ -199,7 +202,7 @@ pub fn Roster.add(edit self, call: CallSign) -> StationId {
   @free = proof_only(Stack { ids: @free.ids[..@free.ids.size - 1] })
   @entries[id].packed = call.packed
   @entries[id].heard_in_full = never_heard
-  @entries[id].quiet_since = @now
+  @entries[id].heard_at = @now
   link_as_newest(edit @entries, id)
   @turns = proof_only(@turns.after_hearing(id))
   id
@@ -210,7 +213,7 @@ pub fn Roster.oldest(self) -> StationId? {
   claim if result is some(oldest) { @is_in_use(oldest) and @station(oldest).conversations == 0 }
   claim every id: StationId {
     if @is_in_use(id) and @station(id).conversations == 0 {
-      result is some(oldest) and (id == oldest or @last_heard(oldest) < @last_heard(id))
+      result is some(oldest) and (id == oldest or @turn(oldest) < @turn(id))
     }
   }
 
@@ -229,7 +232,7 @@ pub fn Roster.remove(edit self, id: StationId) {
   proved require @is_in_use(id) and @station(id).conversations == 0 and @size > 0
 
   claim not @is_in_use(id) and @size == old @size - 1
-  claim @is_same_except(old self, id) and @has_same_turns(old self)
+  claim @is_same_except(old self, id) and @has_heard_nobody(old self)
 
   unlink(edit @entries, id)
   @entries[id].packed = nobody
@@ -250,15 +253,15 @@ pub fn Roster.mark_heard(edit self, id: StationId) {
     link_as_newest(edit @entries, id)
   }
 
-  @entries[id].quiet_since = @now
+  @entries[id].heard_at = @now
   @turns = proof_only(@turns.after_hearing(id))
 }
 
 // How long it is since a station counted as heard.
-pub fn Roster.quiet_for(self, id: StationId) -> Int {
+pub fn Roster.unheard_for(self, id: StationId) -> Int {
   proved require @is_in_use(id)
 
-  @now - @entries[id].quiet_since
+  @now - @entries[id].heard_at
 }
 
 pub fn Roster.heard_in_full(self, id: StationId) -> Time? {
@@ -270,7 +273,7 @@ pub fn Roster.heard_in_full(self, id: StationId) -> Time? {
 pub fn Roster.mark_heard_in_full(edit self, id: StationId) {
   proved require @is_in_use(id)
 
-  claim @size == old @size and @is_same_except(old self, id) and @has_same_turns(old self)
+  claim @size == old @size and @is_same_except(old self, id) and @has_heard_nobody(old self)
   claim @station(id) == Station { ..(old self).station(id), heard_in_full: @now }
 
   @entries[id].heard_in_full = @now
@@ -282,7 +285,7 @@ pub fn Roster.mark_nobody_heard_in_full(edit self) {
     @station(id) == Station { ..(old self).station(id), heard_in_full: none }
   }
 
-  claim @has_same_turns(old self)
+  claim @has_heard_nobody(old self)
 
   for edit entry in @entries { entry.heard_in_full = never_heard }
 }
@@ -300,7 +303,7 @@ pub fn Roster.begin_conversation(edit self, id: StationId) {
   claim @station(id).packed == (old self).station(id).packed
   claim @station(id).heard_in_full == (old self).station(id).heard_in_full
   claim @station(id).conversations == (old self).station(id).conversations + 1
-  claim @has_same_turns(old self)
+  claim @has_heard_nobody(old self)
 
   count = @conversations(id)
   if count == 0 { unlink(edit @entries, id) }
@@ -319,13 +322,13 @@ pub fn Roster.end_conversation(edit self, id: StationId) {
   claim if @station(id).conversations == 0 {
     @has_just_heard(old self, id)
   } else {
-    @has_same_turns(old self)
+    @has_heard_nobody(old self)
   }
 
   @entries[id].conversations -= 1
   if @entries[id].conversations == 0 {
     link_as_newest(edit @entries, id)
-    @entries[id].quiet_since = @now
+    @entries[id].heard_at = @now
     @turns = proof_only(@turns.after_hearing(id))
   }
 }
@@ -341,7 +344,7 @@ pub spec fn Roster.is_same_except(self, before: Roster, changed: Int) -> Bool {
 pub spec fn Roster.has_only_lost_quiet(self, before: Roster, lifetime: Int) -> Bool {
   @capacity() == before.capacity()
     and @now == before.now
-    and @has_same_turns(before)
+    and @has_heard_nobody(before)
     and every id: StationId {
       @station(id) == before.station(id)
         or (not @is_in_use(id)
