@@ -148,12 +148,6 @@ spec fn Roster.is_unheard_since(self, before: Roster, id: Int) -> Bool {
   @turn(id) == before.turn(id) and @heard_at(id) == before.heard_at(id)
 }
 
-spec fn Turns.after_hearing(self, id: Int) -> Turns {
-  require 0 <= id < @of.size
-
-  Turns { latest: @latest + 1, of: @of.with_item_at(id, @latest + 1) }
-}
-
 pub fn Roster.new(capacity: Capacity) -> Roster {
   claim result.size == 0 and result.capacity() == capacity and result.now == 0
   claim every id: StationId { not result.is_in_use(id) }
@@ -202,9 +196,8 @@ pub fn Roster.add(edit self, call: CallSign) -> StationId {
   @free = proof_only(Stack { ids: @free.ids[..@free.ids.size - 1] })
   @entries[id].packed = call.packed
   @entries[id].heard_in_full = never_heard
-  @entries[id].heard_at = @now
   link_as_newest(edit @entries, id)
-  @turns = proof_only(@turns.after_hearing(id))
+  count_as_heard(edit @entries, edit @turns, id, @now)
   id
 }
 
@@ -253,8 +246,7 @@ pub fn Roster.mark_heard(edit self, id: StationId) {
     link_as_newest(edit @entries, id)
   }
 
-  @entries[id].heard_at = @now
-  @turns = proof_only(@turns.after_hearing(id))
+  count_as_heard(edit @entries, edit @turns, id, @now)
 }
 
 // How long it is since a station counted as heard.
@@ -328,8 +320,7 @@ pub fn Roster.end_conversation(edit self, id: StationId) {
   @entries[id].conversations -= 1
   if @entries[id].conversations == 0 {
     link_as_newest(edit @entries, id)
-    @entries[id].heard_at = @now
-    @turns = proof_only(@turns.after_hearing(id))
+    count_as_heard(edit @entries, edit @turns, id, @now)
   }
 }
 
@@ -351,6 +342,16 @@ pub spec fn Roster.has_only_lost_quiet(self, before: Roster, lifetime: Int) -> B
           and before.station(id).conversations == 0
           and @heard_at(id) + lifetime <= @now)
     }
+}
+
+// Gives an entry the present time and the next turn. The caller sees to the ring, since it already
+// knows whether the entry is in it and whether it belongs there.
+fn count_as_heard(edit entries: [Entry], edit turns: ProofOnly<Turns>, id: StationId, now: Time) {
+  proved require id < entries.size and turns.of.size == entries.size
+
+  entries[id].heard_at = now
+  spec next = turns.latest + 1
+  turns = proof_only(Turns { latest: next, of: turns.of.with_item_at(id, next) })
 }
 
 fn unlink(edit entries: [Entry], id: StationId) {
