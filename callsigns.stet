@@ -65,6 +65,13 @@ pub type Table {
   // Outside a conversation, nobody is remembered once they've gone unheard for the lifetime.
   claim every call: CallSign { not (@has(call) and @is_expired(call, @now())) }
 
+  // No call drops or forgets a station that's in a conversation.
+  claim every pub method {
+    every call: CallSign {
+      if (old self).conversation_count(call) > 0 { @has(call) }
+    }
+  }
+
   claim every pub method {
     @lengths == old @lengths and @capacity() == (old self).capacity()
   }
@@ -164,14 +171,7 @@ pub fn Table.set_time(edit self, now: Int) -> Int fails EarlierTime {
     }
   }
 
-  claim every call: CallSign {
-    @conversation_count(call) == (old self).conversation_count(call)
-  }
-
-  claim every call: CallSign {
-    if (old self).conversation_count(call) > 0 { @has(call) }
-  }
-
+  claim @has_same_conversations(old self)
   claim @has_heard_nobody(old self) and @has_heard_nobody_in_full(old self)
   claim never allocates
   claim never panics
@@ -188,10 +188,7 @@ pub fn Table.set_time(edit self, now: Int) -> Int fails EarlierTime {
 pub fn Table.change_band(edit self) -> Int {
   claim result == (old self).size() - @size()
   claim every call: CallSign { @has(call) == ((old self).conversation_count(call) > 0) }
-  claim every call: CallSign {
-    @conversation_count(call) == (old self).conversation_count(call)
-  }
-
+  claim @has_same_conversations(old self)
   claim every call: CallSign { @heard_in_full(call) is none }
   claim @has_heard_nobody(old self)
   claim never allocates
@@ -208,28 +205,10 @@ pub fn Table.change_band(edit self) -> Int {
 // Report your own call sign only when you send it in full yourself. This restarts its repeat
 // interval, and your listeners may not hear a station that calls you.
 pub fn Table.hear(edit self, call: CallSign) -> CallSign? fails Full {
+  claim fails == (old self).must_refuse(call)
   claim if succeeds { @has_taken_in(old self, call, result) } else { identical(self, old self) }
-  claim if (old self).has_room_for(call) { succeeds and result is none }
-  claim fails == (not (old self).has_room_for(call) and (old self).is_everyone_talking())
-  claim if succeeds { @has_just_heard(old self, call) }
-  claim if succeeds and result is some(gone) { (old self).is_unheard_for_longest(gone) }
-  claim if succeeds {
-    every other: CallSign {
-      if @has(other) {
-        @heard_in_full(other)
-          == if other == call { some(@now()) } else { (old self).heard_in_full(other) }
-      }
-    }
-  }
-
-  claim every other: CallSign {
-    @conversation_count(other) == (old self).conversation_count(other)
-  }
-
-  claim every other: CallSign {
-    if (old self).conversation_count(other) > 0 { @has(other) }
-  }
-
+  claim @has_same_conversations(old self)
+  claim if succeeds { @has_just_heard_in_full(old self, call) }
   claim never allocates
   claim never panics
   claim terminates
@@ -242,17 +221,10 @@ pub fn Table.hear(edit self, call: CallSign) -> CallSign? fails Full {
 // Hears a station, though not in full, and keeps it until the conversation ends. It may be in
 // several at once.
 pub fn Table.begin_conversation(edit self, call: CallSign) -> CallSign? fails Full {
+  claim fails == (old self).must_refuse(call)
   claim if succeeds { @has_taken_in(old self, call, result) } else { identical(self, old self) }
-  claim if (old self).has_room_for(call) { succeeds and result is none }
-  claim fails == (not (old self).has_room_for(call) and (old self).is_everyone_talking())
-  claim if succeeds { @has_just_heard(old self, call) }
-  claim if succeeds and result is some(gone) { (old self).is_unheard_for_longest(gone) }
   claim if succeeds { @counts_differ(old self, call, 1) }
   claim @has_heard_nobody_in_full(old self)
-  claim every other: CallSign {
-    if (old self).conversation_count(other) > 0 { @has(other) }
-  }
-
   claim never allocates
   claim never panics except [roster.too_many_conversations]
   claim before roster.too_many_conversations() { (old self).conversation_count(call) == 1 << 56 }
@@ -288,17 +260,14 @@ pub fn Table.end_conversation(edit self, call: CallSign) fails NotInConversation
 type Remembered { id: StationId, dropped: CallSign? = none }
 
 fn Table.remember(edit self, call: CallSign) -> Remembered {
+  claim fails == (old self).must_refuse(call)
   claim if succeeds {
     @has_taken_in(old self, call, result.dropped) and @slots.stored_id(call) == result.id
   } else {
     identical(self, old self)
   }
 
-  claim if (old self).has_room_for(call) { succeeds and result.dropped is none }
-  claim fails == (not (old self).has_room_for(call) and (old self).is_everyone_talking())
-  claim if succeeds { @has_just_heard(old self, call) }
-  claim if succeeds and result.dropped is some(gone) { (old self).is_unheard_for_longest(gone) }
-  claim @counts_differ(old self, call, 0) and @has_heard_nobody_in_full(old self)
+  claim @has_same_conversations(old self) and @has_heard_nobody_in_full(old self)
 
   if @slots.id_of(call) is some(known) {
     @roster.mark_heard(known)
@@ -484,6 +453,11 @@ pub spec fn Table.is_everyone_talking(self) -> Bool {
   }
 }
 
+// Whether there's no room for a station, and nobody can be dropped to make some.
+pub spec fn Table.must_refuse(self, call: CallSign) -> Bool {
+  not @has_room_for(call) and @is_everyone_talking()
+}
+
 pub spec fn Table.forgets_after(self) -> Period? { @lifetime }
 pub spec fn Table.repeats_after(self) -> Period? { @repeat_interval }
 pub spec fn Table.now(self) -> Time { @roster.now }
@@ -495,6 +469,16 @@ pub spec fn Table.heard_in_full(self, call: CallSign) -> Time? {
 pub spec fn Table.is_due(self, call: CallSign) -> Bool {
   heard = @heard_in_full(call) else return true
   @repeat_interval is some(interval) and heard + interval <= @now()
+}
+
+// This station has been heard in full now, and no other has.
+pub spec fn Table.has_just_heard_in_full(self, before: Table, call: CallSign) -> Bool {
+  every other: CallSign {
+    if @has(other) {
+      @heard_in_full(other)
+        == if other == call { some(@now()) } else { before.heard_in_full(other) }
+    }
+  }
 }
 
 // Each station was last heard in full when it was before. So a newcomer has no such time.
@@ -549,12 +533,23 @@ pub spec fn Table.is_unheard_for_longest(self, call: CallSign) -> Bool {
   }
 }
 
-// The table has this station, and all that it had before except the one that was dropped.
+// The table has just heard this station, and has all that it had before except any that it dropped.
 pub spec fn Table.has_taken_in(self, before: Table, call: CallSign, dropped: CallSign?) -> Bool {
-  (if dropped is some(station) { station != call and before.has(station) })
+  @has_just_heard(before, call)
+    and (if dropped is some(station) { before.may_drop_for(call, station) })
     and every other: CallSign {
       @has(other) == (other == call or (before.has(other) and dropped != other))
     }
+}
+
+// A station is only dropped for a newcomer that has no room, and only if it's unheard for longest.
+pub spec fn Table.may_drop_for(self, newcomer: CallSign, station: CallSign) -> Bool {
+  not @has_room_for(newcomer) and @has(station) and @is_unheard_for_longest(station)
+}
+
+// No station's count of conversations has changed.
+pub spec fn Table.has_same_conversations(self, before: Table) -> Bool {
+  every call: CallSign { @conversation_count(call) == before.conversation_count(call) }
 }
 
 // One station's count of conversations has changed by this much, and no other's has.
