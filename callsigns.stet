@@ -180,7 +180,7 @@ pub fn Table.set_time(edit self, now: Int) -> Int fails EarlierTime {
   if now < @roster.now { fail EarlierTime { given: now, now: @roster.now } }
   @roster.set_time(now)
   lifetime = @lifetime else return 0
-  forget_quiet(edit @slots, edit @roster, lifetime)
+  forget_quiet(edit @slots, edit @roster, min_seconds: lifetime)
 }
 
 // Forgets every station that's in no conversation, however lately it was heard, and returns how
@@ -196,7 +196,9 @@ pub fn Table.change_band(edit self) -> Int {
   claim terminates
 
   @roster.mark_nobody_heard_in_full()
-  forget_quiet(edit @slots, edit @roster, 0)
+
+  // Even a station that was heard this second has gone unheard for 0 seconds, so none is spared.
+  forget_quiet(edit @slots, edit @roster, min_seconds: 0)
 }
 
 // Remembers a call sign that was heard in full. If a new one needs room, this drops and returns the
@@ -288,13 +290,13 @@ fn Table.remember(edit self, call: CallSign) -> Remembered {
 // Forgets the stations that are in no conversation and have gone unheard for at least this long,
 // and returns how many there were. It's inline since `set_time` mostly forgets nobody, and a call
 // would nearly double what that costs.
-inline fn forget_quiet(edit slots: Slots, edit roster: Roster, seconds: Int) -> Int {
+inline fn forget_quiet(edit slots: Slots, edit roster: Roster, min_seconds: Int) -> Int {
   proved require have_same_stations(slots, roster)
 
   size_before = roster.size
-  while roster.oldest() is some(oldest) and roster.unheard_for(oldest) >= seconds {
+  while roster.oldest() is some(oldest) and roster.unheard_for(oldest) >= min_seconds {
     invariant have_same_stations(slots, roster) and roster.size <= size_before
-    invariant roster.has_only_lost_quiet(old roster, seconds)
+    invariant roster.has_only_lost_quiet(old roster, min_seconds)
     decreases roster.size
 
     _ = drop_station(edit slots, edit roster, oldest)

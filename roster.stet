@@ -238,7 +238,7 @@ pub fn Roster.remove(edit self, id: StationId) {
 pub fn Roster.mark_heard(edit self, id: StationId) {
   proved require @is_in_use(id)
 
-  claim @size == old @size and @is_same_except(old self, anchor)
+  claim @size == old @size and @has_changed_no_station(old self)
   claim @has_just_heard(old self, id)
 
   if @conversations(id) == 0 {
@@ -324,6 +324,12 @@ pub fn Roster.end_conversation(edit self, id: StationId) {
   }
 }
 
+pub spec fn Roster.has_changed_no_station(self, before: Roster) -> Bool {
+  @entries.size == before.entries.size
+    and @now == before.now
+    and every id: StationId { @station(id) == before.station(id) }
+}
+
 pub spec fn Roster.is_same_except(self, before: Roster, changed: Int) -> Bool {
   @entries.size == before.entries.size
     and @now == before.now
@@ -331,8 +337,8 @@ pub spec fn Roster.is_same_except(self, before: Roster, changed: Int) -> Bool {
 }
 
 // Nothing has changed, except that some stations are gone. Each of those was in no conversation,
-// and had gone unheard for the lifetime.
-pub spec fn Roster.has_only_lost_quiet(self, before: Roster, lifetime: Int) -> Bool {
+// and had gone unheard for at least this long.
+pub spec fn Roster.has_only_lost_quiet(self, before: Roster, min_seconds: Int) -> Bool {
   @capacity() == before.capacity()
     and @now == before.now
     and @has_heard_nobody(before)
@@ -340,7 +346,7 @@ pub spec fn Roster.has_only_lost_quiet(self, before: Roster, lifetime: Int) -> B
       @station(id) == before.station(id)
         or (not @is_in_use(id)
           and before.station(id).conversations == 0
-          and @heard_at(id) + lifetime <= @now)
+          and @heard_at(id) + min_seconds <= @now)
     }
 }
 
