@@ -392,16 +392,17 @@ pub fn Table.recommend(self, call: CallSign) -> Recommendation {
     slots.ambiguity_is_a_rival(@slots, call, length)
   }
 
-  if @needs_sending_in_full(call) { return :in_full(:due) }
-  shared = @slots.most_shared_bits(call, @lengths.shortest()) else return :in_full(:not_remembered)
+  id = @slots.id_of(call) else return :in_full(:not_remembered)
+  if @is_station_due(id) { return :in_full(:due) }
+  shared = @slots.most_shared_bits(call, @lengths.shortest())
   length = @lengths.shortest_over(shared) else return :in_full(:ambiguous_at_every_length)
   :hash(ShortHash.of(call, length))
 }
 
-// Whether a station is remembered, and either has no time when it was last heard in full or has
-// reached the end of its repeat interval.
-fn Table.needs_sending_in_full(self, call: CallSign) -> Bool {
-  id = @slots.id_of(call) else return false
+// Whether a station has no time when it was last heard in full, or its repeat interval is over.
+fn Table.is_station_due(self, id: StationId) -> Bool {
+  proved require @roster.is_in_use(id)
+
   heard = @roster.heard_in_full(id) else return true
   @repeat_interval is some(interval) and @roster.now - heard >= interval
 }
@@ -468,6 +469,7 @@ pub spec fn Table.heard_in_full(self, call: CallSign) -> Time? {
   if @slots.stored_id(call) is some(id) { @roster.station(id).heard_in_full } else { none }
 }
 
+// This doesn't call `is_station_due`, which it checks, so that it can't change with it.
 pub spec fn Table.is_due(self, call: CallSign) -> Bool {
   heard = @heard_in_full(call) else return true
   @repeat_interval is some(interval) and heard + interval <= @now()

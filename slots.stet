@@ -224,18 +224,16 @@ pub proof fn ambiguity_is_a_rival(slots: Slots, call: CallSign, length: HashLeng
   }
 }
 
-// Returns the most leading bits that a call sign's hash shares with another one's, or none if the
-// call sign isn't here. Any number below `shortest` may be given as 0, which keeps the scan short.
-pub fn Slots.most_shared_bits(self, call: CallSign, shortest: HashLength) -> Int? {
-  claim (result is not none) == @has(call)
-  claim if result is some(bits) {
-    0 <= bits < 64
-      and every length in shortest..=64 { @is_ambiguous(call, length) == (length <= bits) }
-  }
+// Returns the most leading bits that a call sign's hash shares with another one's. Any number below
+// `shortest` may be given as 0, which keeps the scan short.
+pub fn Slots.most_shared_bits(self, call: CallSign, shortest: HashLength) -> Int {
+  proved require @has(call)
+
+  claim 0 <= result < 64
+  claim every length in shortest..=64 { @is_ambiguous(call, length) == (length <= result) }
 
   hash = full_hash(call.packed)
   at = @position(hash)
-  if @calls[at] != call.packed { return none }
 
   // The array is in order, so no hash is more alike than the nearest one on either side.
   (low, high) = ShortHash.of(call, shortest).bounds()
