@@ -1,5 +1,5 @@
-// Laws about several calls, which say what must never happen to an operator. Nothing imports this
-// file, and it's only here for its proofs.
+// Laws about several calls, which an operator can rely on. Each is named for what must hold, and is
+// claimed to be true. Nothing imports this file, and it's only here for its proofs.
 
 import ./callsigns { CallSign, ShortHash, Table }
 
@@ -53,21 +53,21 @@ pub type Event = hear(CallSign) | begin(CallSign) | end(CallSign) | set_time(Int
 
 // An operator changes band, and then anything at all happens, except that this call sign isn't
 // heard in full. Nobody on the new band may know it, so its hash isn't sent.
-pub fn is_hashed_on_new_band(take table: Table, call: CallSign, events: [Event]) -> Bool {
-  claim if not events.has(:hear(call)) { not result }
+pub fn goes_in_full_on_new_band(take table: Table, call: CallSign, events: [Event]) -> Bool {
+  claim if not events.has(:hear(call)) { result }
 
   _ = table.change_band()
   make_calls(edit table, events)
-  table.recommend(call) is :hash(_)
+  table.recommend(call) is :in_full(_)
 }
 
 // The same goes for a station that isn't in the table, whether it's new, dropped or forgotten, and
 // however it then comes in.
-pub fn is_hashed_as_newcomer(take table: Table, call: CallSign, events: [Event]) -> Bool {
-  claim if not (old table).has(call) and not events.has(:hear(call)) { not result }
+pub fn goes_in_full_as_newcomer(take table: Table, call: CallSign, events: [Event]) -> Bool {
+  claim if not (old table).has(call) and not events.has(:hear(call)) { result }
 
   make_calls(edit table, events)
-  table.recommend(call) is :hash(_)
+  table.recommend(call) is :in_full(_)
 }
 
 fn make_calls(edit table: Table, events: [Event]) {
@@ -90,10 +90,10 @@ fn make_calls(edit table: Table, events: [Event]) {
 }
 
 // An operator who set no repeat interval never has to send a call sign again just for waiting.
-pub fn falls_due_with_time(take table: Table, call: CallSign, later: Int) -> Bool {
-  claim if (old table).repeats_after() is none { not result }
+pub fn never_falls_due_by_waiting(take table: Table, call: CallSign, later: Int) -> Bool {
+  claim if (old table).repeats_after() is none { result }
 
   was_due = table.recommend(call) is :in_full(:due)
   _ = table.set_time(later) catch _ {}
-  not was_due and table.recommend(call) is :in_full(:due)
+  was_due or table.recommend(call) is not :in_full(:due)
 }
