@@ -1,7 +1,5 @@
-// Turns over a table with room for about as many stations as there are hams, and checks every
-// answer against a plain count of each hash. It also checks that lookups only scan a short stretch,
-// that setting the time only costs as much as the stations that it forgets, that a change of band
-// is quick, and that so are README.md's ways to fill one table from another.
+// Checks the built package's answers and speed, with room for about as many stations as there are
+// hams. `main` lists the checks, and test/memory.sh checks the memory.
 import callsigns { CallSign, ShortHash, Table }
 import random
 
@@ -13,6 +11,56 @@ fn station(n: Int) -> CallSign { CallSign { packed: u64(3_000_000_000 + n * n) }
 
 fn check(holds: Bool, what: Str) {
   if not holds { panic("{what}") }
+}
+
+fn main() {
+  check_turning_over()
+  check_nearly_empty_table()
+  check_forgetting()
+  check_changing_band()
+  check_filling_from_another_table()
+}
+
+// Hears twice as many stations as there's room for, while a few stay in conversations.
+fn check_turning_over() {
+  var table = Table(capacity, [10, 22, 64])
+  for n in 0..talking { _ = table.begin_conversation(station(n)) }
+  for n in talking..2 * capacity {
+    oldest = if n < capacity { none } else { some(station(n - capacity + talking)) }
+    check(table.hear(station(n)) == oldest, "the wrong station was dropped")
+  }
+
+  for n in 0..talking {
+    check(table.recommend(station(n)) == :in_full(:due), "a station unheard in full isn't due")
+    _ = table.hear(station(n))
+  }
+
+  remembered = List.filled_by(capacity, n => station(if n < talking { n } else { n + capacity }))
+  check_every_lookup(table, remembered)
+}
+
+// Compares what each 22-bit hash resolves to, and each recommendation, with a plain count.
+fn check_every_lookup(table: Table, remembered: [CallSign]) {
+  var counts = List.filled(1 << 22, 0)
+  for call in remembered { counts[Int(ShortHash.of(call, 22).value)] += 1 }
+
+  for value, count in counts {
+    found = match table.resolve(ShortHash { length: 22, value: u64(value) }) {
+      :unknown => 0
+      :station(_) => 1
+      :ambiguous(candidates) => candidates.count()
+    }
+
+    check(found == count, "a hash has the wrong number of stations")
+  }
+
+  for call in remembered {
+    length = if counts[Int(ShortHash.of(call, 22).value)] == 1 { 22 } else { 64 }
+    check(
+      table.recommend(call) == :hash(ShortHash.of(call, length)),
+      "the wrong hash was recommended",
+    )
+  }
 }
 
 // These lookups take a few milliseconds in all, or over half a minute if they cross the array.
@@ -100,45 +148,4 @@ fn check_filling_from_another_table() {
   rng.shuffle(edit all)
   check_quick_to_hear(all, capacity / 10, "after shuffling")
   check_quick_to_hear(candidates(source, 3, 5), capacity, "with one hash's candidates")
-}
-
-fn main() {
-  check_nearly_empty_table()
-  check_forgetting()
-  check_changing_band()
-  check_filling_from_another_table()
-
-  var table = Table(capacity, [10, 22, 64])
-  for n in 0..talking { _ = table.begin_conversation(station(n)) }
-  for n in talking..2 * capacity {
-    oldest = if n < capacity { none } else { some(station(n - capacity + talking)) }
-    check(table.hear(station(n)) == oldest, "the wrong station was dropped")
-  }
-
-  for n in 0..talking {
-    check(table.recommend(station(n)) == :in_full(:due), "a station unheard in full isn't due")
-    _ = table.hear(station(n))
-  }
-
-  remembered = List.filled_by(capacity, n => station(if n < talking { n } else { n + capacity }))
-  var counts = List.filled(1 << 22, 0)
-  for call in remembered { counts[Int(ShortHash.of(call, 22).value)] += 1 }
-
-  for value, count in counts {
-    found = match table.resolve(ShortHash { length: 22, value: u64(value) }) {
-      :unknown => 0
-      :station(_) => 1
-      :ambiguous(candidates) => candidates.count()
-    }
-
-    check(found == count, "a hash has the wrong number of stations")
-  }
-
-  for call in remembered {
-    length = if counts[Int(ShortHash.of(call, 22).value)] == 1 { 22 } else { 64 }
-    check(
-      table.recommend(call) == :hash(ShortHash.of(call, length)),
-      "the wrong hash was recommended",
-    )
-  }
 }

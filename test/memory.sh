@@ -10,7 +10,7 @@ if [ ! -r /proc/self/smaps_rollup ]; then
   exit 0
 fi
 
-stet build bench/memory.stet -o tmp/memory
+stet build tests/memory.stet -o tmp/memory
 
 # A power of two takes the least for each station, and one more takes the most. A third capacity is
 # drawn from below the next power, since lists of different sizes get their memory differently.

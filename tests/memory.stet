@@ -1,6 +1,7 @@
 // Makes one table with the capacity that it's given, and checks that all of the table's memory is
 // resident from then on, as stations are dropped, or else as they're forgotten by time and by a
-// change of band. test/memory.sh runs this.
+// change of band. test/memory.sh runs this. It can't be in test/ itself, where each program is run
+// without arguments.
 import callsigns { CallSign, Period, ShortHash, Table }
 import io
 
