@@ -1,7 +1,7 @@
 import random
 import sim
 import tasks
-import ./helpers { Pick, calls_starting_with, crowded_calls }
+import ./tests/helpers { Pick, calls_starting_with, crowded_calls, stations }
 import ./model { Model, hash_value }
 
 const usual_lengths: List<HashLength> = [10, 12, 22]
@@ -9,15 +9,6 @@ const usual_lengths: List<HashLength> = [10, 12, 22]
 fn call(text: Str) -> CallSign { CallSign.parse(text) }
 
 fn as_hash(value: u64, length: HashLength) -> Recommendation { :hash(ShortHash { length, value }) }
-
-// All the stations that a hash may stand for, in the order that they're given.
-fn stations(table: Table, value: u64, length: HashLength) -> List<CallSign> {
-  match table.resolve(ShortHash { length, value }) {
-    :unknown => []
-    :station(found) => [found]
-    :ambiguous(candidates) => candidates.list()
-  }
-}
 
 test "the station that has gone unheard for longest makes room" {
   var table = Table(2, usual_lengths)

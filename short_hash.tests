@@ -1,3 +1,5 @@
+import ./tests/helpers { look_alike }
+
 // These were worked out apart from this package. If they change, old and new stations can no longer
 // read each other's hashes.
 test "the hash on the air stays the same" {
@@ -37,11 +39,9 @@ test "a short hash stands for a range of full ones" {
 test "call signs that look alike are spread evenly" {
   prefix = each("K1", "DL4", "PJ4/W9")
   suffix = each("", "/P")
-  letters = "ABCDEFGHIJKLMNOPQRSTUVWXYZ"
   var counts = [0; 1024]
   for n in 0..26 * 26 * 26 {
-    middle = [letters[n / 676], letters[n / 26 % 26], letters[n % 26]]
-    call = CallSign.parse(concat([prefix, middle, suffix]))
+    call = look_alike(prefix, n, suffix)
     counts[Int(ShortHash.of(call, 10).value)] += 1
   }
 

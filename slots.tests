@@ -1,4 +1,4 @@
-import ./helpers { Pick, calls_starting_with, crowded_calls }
+import ./tests/helpers { Pick, calls_starting_with, crowded_calls, look_alike }
 
 // What the scans rely on.
 fn Slots.expect_sound(self) {
@@ -53,13 +53,9 @@ test "every station can have the first home, or the last" {
 test "call signs that look alike lie close to their homes" {
   prefix = each("K1", "DL4")
   suffix = each("", "/P", "/MM", "/QRP", "/VE3/P")
-  letters = "ABCDEFGHIJKLMNOPQRSTUVWXYZ"
   capacity = 1 << 14
   var slots = Slots(capacity)
-  for n in 0..capacity {
-    middle = [letters[n / 676], letters[n / 26 % 26], letters[n % 26]]
-    slots.insert(CallSign.parse(concat([prefix, middle, suffix])), u32(n))
-  }
+  for n in 0..capacity { slots.insert(look_alike(prefix, n, suffix), u32(n)) }
 
   // A random hash would seldom put any of them more than 16 slots away.
   for at, packed in slots.calls {

@@ -1,5 +1,6 @@
 // Users copy README.md's example, so it's tested like the rest of the package.
 import system { FakeLog, FakeStdout }
+import /tests/helpers { stations }
 
 const readme: [u8] = embed "../README.md"
 const source: [u8] = embed "main.stet"
@@ -90,7 +91,7 @@ test "a listener who missed none of my messages knows each hash, whatever else w
           hash = ShortHash.of(sender.me, length.to_int() else panic("the length is a number"))
           expect value == "{hash.value}"
           _ = listener.table.set_time(now)
-          expect may_be(listener.table, hash, sender.me)
+          expect stations(listener.table, hash.value, hash.length).has(sender.me)
         } else {
           sent_in_full_on_this_band = now
           listener.receives_in_full(now, sender.me)
@@ -107,13 +108,5 @@ test "a listener who missed none of my messages knows each hash, whatever else w
         sent_in_full_on_this_band = none
       }
     }
-  }
-}
-
-fn may_be(table: Table, hash: ShortHash, station: CallSign) -> Bool {
-  match table.resolve(hash) {
-    :unknown => false
-    :station(found) => found == station
-    :ambiguous(candidates) => candidates.has(station)
   }
 }

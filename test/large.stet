@@ -2,16 +2,10 @@
 // hams. `main` lists the checks, and test/memory.sh checks the memory.
 import callsigns { CallSign, ShortHash, Table }
 import random
+import /tests/helpers { check, nth_call, stations }
 
 const capacity = 3_000_000
 const talking = 1000
-
-// Distinct call signs of about seven characters.
-fn station(n: Int) -> CallSign { CallSign { packed: u64(3_000_000_000 + n * n) } }
-
-fn check(holds: Bool, what: Str) {
-  if not holds { panic("{what}") }
-}
 
 fn main() {
   check_turning_over()
@@ -24,18 +18,18 @@ fn main() {
 // Hears twice as many stations as there's room for, while a few stay in conversations.
 fn check_turning_over() {
   var table = Table(capacity, [10, 22, 64])
-  for n in 0..talking { _ = table.begin_conversation(station(n)) }
+  for n in 0..talking { _ = table.begin_conversation(nth_call(n)) }
   for n in talking..2 * capacity {
-    oldest = if n < capacity { none } else { some(station(n - capacity + talking)) }
-    check(table.hear(station(n)) == oldest, "the wrong station was dropped")
+    oldest = if n < capacity { none } else { some(nth_call(n - capacity + talking)) }
+    check(table.hear(nth_call(n)) == oldest, "the wrong station was dropped")
   }
 
   for n in 0..talking {
-    check(table.recommend(station(n)) == :in_full(:due), "a station unheard in full isn't due")
-    _ = table.hear(station(n))
+    check(table.recommend(nth_call(n)) == :in_full(:due), "a station unheard in full isn't due")
+    _ = table.hear(nth_call(n))
   }
 
-  remembered = List.filled_by(capacity, n => station(if n < talking { n } else { n + capacity }))
+  remembered = List.filled_by(capacity, n => nth_call(if n < talking { n } else { n + capacity }))
   check_every_lookup(table, remembered)
 }
 
@@ -45,13 +39,7 @@ fn check_every_lookup(table: Table, remembered: [CallSign]) {
   for call in remembered { counts[Int(ShortHash.of(call, 22).value)] += 1 }
 
   for value, count in counts {
-    found = match table.resolve(ShortHash { length: 22, value: u64(value) }) {
-      :unknown => 0
-      :station(_) => 1
-      :ambiguous(candidates) => candidates.count()
-    }
-
-    check(found == count, "a hash has the wrong number of stations")
+    check(stations(table, u64(value), 22).size == count, "a hash has the wrong number of stations")
   }
 
   for call in remembered {
@@ -66,7 +54,7 @@ fn check_every_lookup(table: Table, remembered: [CallSign]) {
 // These lookups take a few milliseconds in all, or over half a minute if they cross the array.
 fn check_nearly_empty_table() {
   var table = Table(capacity, [22])
-  only = station(0)
+  only = nth_call(0)
   _ = table.hear(only)
 
   deadline = Clock.monotonic() + 5s
@@ -81,7 +69,7 @@ fn check_nearly_empty_table() {
 // table.
 fn check_forgetting() {
   var table = Table(capacity, [10, 12, 22], lifetime: 1800, repeat_interval: 600)
-  for n in 0..capacity { _ = table.hear(station(n)) }
+  for n in 0..capacity { _ = table.hear(nth_call(n)) }
 
   var deadline = Clock.monotonic() + 1s
   for _ in 0..1000 {
@@ -94,14 +82,14 @@ fn check_forgetting() {
 
   check(table.set_time(1800) == capacity and table.size() == 0, "a station wasn't forgotten")
   for n in 0..capacity {
-    check(table.hear(station(capacity + n)) is none, "a station was dropped")
+    check(table.hear(nth_call(capacity + n)) is none, "a station was dropped")
   }
 
   // Stations that are in a conversation aren't looked at either.
-  for n in 0..capacity { _ = table.begin_conversation(station(capacity + n)) }
+  for n in 0..capacity { _ = table.begin_conversation(nth_call(capacity + n)) }
   deadline = Clock.monotonic() + 20s
   for n in 0..1_000_000 {
-    table.end_conversation(station(capacity + n))
+    table.end_conversation(nth_call(capacity + n))
     check(table.set_time(1800 * (n + 2)) == 1, "the wrong number of stations was forgotten")
     check(Clock.monotonic() < deadline, "setting the time is slow when it forgets one station")
   }
@@ -109,20 +97,15 @@ fn check_forgetting() {
 
 fn check_changing_band() {
   var table = Table(capacity, [10, 12, 22], lifetime: 1800, repeat_interval: 600)
-  for n in 0..capacity { _ = table.hear(station(n)) }
+  for n in 0..capacity { _ = table.hear(nth_call(n)) }
 
   deadline = Clock.monotonic() + 5s
   check(table.change_band() == capacity and table.size() == 0, "a station wasn't forgotten")
   check(Clock.monotonic() < deadline, "a change of band is slow")
   for n in 0..capacity {
-    check(not table.remembers(station(n)), "a station from the old band is remembered")
-    check(table.hear(station(capacity + n)) is none, "a station was dropped")
+    check(not table.remembers(nth_call(n)), "a station from the old band is remembered")
+    check(table.hear(nth_call(capacity + n)) is none, "a station was dropped")
   }
-}
-
-fn candidates(table: Table, length: Int, value: u64) -> List<CallSign> {
-  :ambiguous(all) = table.resolve(ShortHash { length, value }) else panic("too few candidates")
-  all.list()
 }
 
 // This takes a fraction of a second, or far longer than its limit if the table gets crowded.
@@ -139,13 +122,16 @@ fn check_quick_to_hear(calls: [CallSign], room: Int, how: Str) {
 
 fn check_filling_from_another_table() {
   var source = Table(capacity, [22])
-  for n in 0..capacity { _ = source.hear(station(n)) }
+  for n in 0..capacity { _ = source.hear(nth_call(n)) }
 
-  var all = candidates(source, 1, 0) + candidates(source, 1, 1)
+  var all = stations(source, 0, 1) + stations(source, 1, 1)
+  neighbors = stations(source, 5, 3)
+  check(all.size == capacity and neighbors.size > capacity / 10, "too few candidates")
+
   check_quick_to_hear(all, capacity, "with room for them all")
   check_quick_to_hear(all.sorted_by(call => call.packed), capacity / 10, "in order of number")
   var rng = random.new(1)
   rng.shuffle(edit all)
   check_quick_to_hear(all, capacity / 10, "after shuffling")
-  check_quick_to_hear(candidates(source, 3, 5), capacity, "with one hash's candidates")
+  check_quick_to_hear(neighbors, capacity, "with one hash's candidates")
 }

@@ -4,6 +4,7 @@
 // without arguments.
 import callsigns { CallSign, Period, ShortHash, Table }
 import io
+import ./helpers { call_with_full_hash, check, nth_call, stations }
 
 // Room for this script's own code, stack and buffers.
 const slack = 64 * 1024
@@ -16,19 +17,6 @@ fn resident_bytes() -> Int {
   report = io.read_text("/proc/self/smaps_rollup")
   line = report.lines().first_where(line => line.starts_with("Rss:")) else panic("no Rss line")
   1024 * (line.words().get(1)?.to_int() else panic("no number in the Rss line"))
-}
-
-// Distinct call signs of about seven characters.
-fn station(n: Int) -> CallSign { CallSign { packed: u64(3_000_000_000 + n * n) } }
-
-type Failed { what: Text }
-
-Failed is Shown {
-  fn text(self) -> Text { @what }
-}
-
-fn check(holds: Bool, what: Str) {
-  if not holds { fail Failed { what } }
 }
 
 fn check_no_growth(made: Int, after: Str) {
@@ -58,17 +46,17 @@ fn make_table(
 
 fn check_forgetting(capacity: Int) {
   var (table, made) = make_table(capacity, lifetime: 1800, repeat_interval: 600)
-  for n in 0..capacity { _ = table.hear(station(n)) }
+  for n in 0..capacity { _ = table.hear(nth_call(n)) }
   check(table.set_time(1800) == capacity, "a station wasn't forgotten")
   for n in capacity..2 * capacity {
-    check(table.hear(station(n)) is none, "a station was dropped")
+    check(table.hear(nth_call(n)) is none, "a station was dropped")
   }
 
   check_no_growth(made, "forgetting every station and hearing others")
 
   check(table.change_band() == capacity, "a station outlasted a change of band")
   for n in 2 * capacity..3 * capacity {
-    check(table.hear(station(n)) is none, "a station was dropped on the new band")
+    check(table.hear(nth_call(n)) is none, "a station was dropped on the new band")
   }
 
   check_no_growth(made, "changing band and hearing others")
@@ -79,15 +67,15 @@ fn check_forgetting(capacity: Int) {
 
 fn check_dropping(capacity: Int) {
   var (table, made) = make_table(capacity)
-  for n in 0..capacity { _ = table.hear(station(n)) }
+  for n in 0..capacity { _ = table.hear(nth_call(n)) }
   check_no_growth(made, "filling the table")
 
   talking = min(1000, capacity / 2)
-  for n in 0..talking { _ = table.begin_conversation(station(n)) }
-  for n in capacity..2 * capacity { _ = table.hear(station(n)) }
+  for n in 0..talking { _ = table.begin_conversation(nth_call(n)) }
+  for n in capacity..2 * capacity { _ = table.hear(nth_call(n)) }
   for n in 0..talking {
-    check(is_found(table, station(n)), "a station in a conversation wasn't found")
-    table.end_conversation(station(n))
+    check(is_found(table, nth_call(n)), "a station in a conversation wasn't found")
+    table.end_conversation(nth_call(n))
   }
 
   check_no_growth(made, "turning the table over")
@@ -101,11 +89,10 @@ fn check_dropping(capacity: Int) {
 
 // Hears call signs with the very highest hashes. Only those reach far into the array's tail.
 fn crowd_the_end(edit table: Table, count: Int) {
-  inverse_multiplier: u64 = 0xf1de_83e1_9937_733d
   var hash = u64.max_value(), heard = 0
   while heard < count {
     hash -= 1
-    call = CallSign.from_packed((hash + 1) *% inverse_multiplier) else continue
+    call = call_with_full_hash(hash) else continue
     _ = table.hear(call)
     heard += 1
   }
@@ -114,11 +101,7 @@ fn crowd_the_end(edit table: Table, count: Int) {
 // Whether a station is found by the hash that's recommended for it, or at 22 bits if there's none.
 fn is_found(table: Table, call: CallSign) -> Bool {
   hash = if table.recommend(call) is :hash(short) { short } else { ShortHash.of(call, 22) }
-  match table.resolve(hash) {
-    :unknown => false
-    :station(found) => found == call
-    :ambiguous(candidates) => candidates.has(call)
-  }
+  stations(table, hash.value, hash.length).has(call)
 }
 
 fn main() {

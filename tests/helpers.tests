@@ -1,15 +1,19 @@
-import ./call_sign { CallSign }
-
 // Finds call signs whose hashes start with the given bits, so that a test can make them collide.
 pub fn calls_starting_with(length: Int, value: u64, count: Int) -> List<CallSign> {
-  inverse_multiplier: u64 = 0xf1de_83e1_9937_733d
   var calls = List<CallSign>(), hash = value << (64 - length)
   while calls.size < count {
-    if CallSign.from_packed((hash +% 1) *% inverse_multiplier) is some(call) { calls.push(call) }
+    if call_with_full_hash(hash) is some(call) { calls.push(call) }
     hash += 1 << max(54 - length, 0)
   }
 
   calls
+}
+
+// One of 26^3 call signs that differ only in the three letters between the prefix and the suffix.
+pub fn look_alike(prefix: Str, n: Int, suffix: Str) -> CallSign {
+  letters = "ABCDEFGHIJKLMNOPQRSTUVWXYZ"
+  middle = [letters[n / 676], letters[n / 26 % 26], letters[n % 26]]
+  CallSign.parse(concat([prefix, middle, suffix]))
 }
 
 pub type Pick = Int where 0 <= it < 24
