@@ -1,7 +1,7 @@
 // A slow, plain version of the table, written from the requirements. It calls none of the package's
 // code.
 
-import ./call_sign { CallSign }
+import callsigns { CallSign }
 
 pub data Model {
   capacity: Int,
