@@ -1,13 +1,9 @@
 import sim
 import tasks
-import ./tests/helpers { calls_starting_with, stations }
+import ./tests/helpers {
+  as_hash, call, calls_starting_with, stations, table_with_limits, usual_lengths,
+}
 import ./tests/model { hash_value }
-
-const usual_lengths: List<HashLength> = [10, 12, 22]
-
-fn call(text: Str) -> CallSign { CallSign.parse(text) }
-
-fn as_hash(value: u64, length: HashLength) -> Recommendation { :hash(ShortHash { length, value }) }
 
 test "the station that has gone unheard for longest makes room" {
   var table = Table(2, usual_lengths)
@@ -23,43 +19,35 @@ test "a hash gives one station, the competing ones, or none" {
   // These two have the same first 10 bits, and differ in the next two.
   (first, second) = (call("K1ABC"), call("G4AHA"))
   var table = Table(10, usual_lengths)
-  expect table.resolve(ShortHash.of(first, 10)) is :unknown
+  expect stations(table, 136, 10).is_empty()
 
   _ = table.hear(first)
-  expect table.resolve(ShortHash.of(second, 10)) is :station(found) and found == first
+  expect stations(table, 136, 10) == [first]
 
   _ = table.hear(second)
-  expect table.resolve(ShortHash.of(first, 10)) is :ambiguous(both)
-    and both.list() == [first, second]
-  expect table.resolve(ShortHash.of(second, 12)) is :station(other) and other == second
-  expect table.resolve(ShortHash.of(call("W9XYZ"), 10)) is :unknown
+  expect stations(table, 136, 10) == [first, second]
+  expect stations(table, 547, 12) == [second]
+  expect stations(table, 938, 10).is_empty()
 }
 
 test "a table that has just been made knows nobody" {
   table = Table(3_000_000, usual_lengths)
   expect table.size() == 0
-  for value in [u64(0), 136, 1023] {
-    expect table.resolve(ShortHash { length: 10, value }) is :unknown
-  }
-
-  for value in [u64(0), 1] {
-    expect table.resolve(ShortHash { length: 1, value }) is :unknown
-  }
-
+  for value in [u64(0), 136, 1023] { expect stations(table, value, 10).is_empty() }
+  for value in [u64(0), 1] { expect stations(table, value, 1).is_empty() }
   expect table.recommend(call("K1ABC")) == :in_full(:not_remembered)
 }
 
 test "a station that was dropped makes no hash ambiguous" {
   (first, second) = (call("K1ABC"), call("G4AHA"))
-  shared_hash = ShortHash { length: 10, value: 136 }
   var table = Table(2, usual_lengths)
   for station in [first, second] { _ = table.hear(station) }
-  expect table.resolve(shared_hash) is :ambiguous(both) and both.list() == [first, second]
-  expect table.resolve(ShortHash { length: 12, value: 544 }) is :station(found) and found == first
+  expect stations(table, 136, 10) == [first, second]
+  expect stations(table, 544, 12) == [first]
 
   expect table.hear(call("W9XYZ")) == first
-  expect table.resolve(shared_hash) is :station(left) and left == second
-  expect table.recommend(second) == :hash(shared_hash)
+  expect stations(table, 136, 10) == [second]
+  expect table.recommend(second) == as_hash(136, 10)
   expect table.recommend(first) == :in_full(:not_remembered)
 }
 
@@ -68,7 +56,7 @@ test "every candidate is given, even if that's the whole table" {
   calls = calls_starting_with(10, value, 300)
   var table = Table(300, usual_lengths)
   for station in reverse calls { _ = table.hear(station) }
-  expect table.resolve(ShortHash { length: 10, value }) is :ambiguous(all) and all.list() == calls
+  expect stations(table, value, 10) == calls
 }
 
 test "the recommended hash grows as rivals are heard, and shrinks when they're dropped" {
@@ -104,7 +92,7 @@ test "a rival is noticed across a long run of vacant slots" {
     expect table.recommend(station) == :hash(ShortHash.of(station, 2))
   }
 
-  expect table.resolve(ShortHash { length: 1, value: 0 }) is :ambiguous(all) and all.list() == calls
+  expect stations(table, 0, 1) == calls
 }
 
 test "a station is kept until its last conversation ends" {
@@ -164,15 +152,6 @@ test "without limits, time only says when a call sign was last heard in full" {
   expect table.last_heard_in_full(other) == 0 and table.last_heard_in_full(friend) is none
 }
 
-test "a station that was dropped comes back with no time when it was heard in full" {
-  (first, second) = (call("K1ABC"), call("W9XYZ"))
-  var table = Table(1, usual_lengths)
-  _ = (table.hear(first), table.hear(second))
-  expect table.last_heard_in_full(first) is none
-  expect table.begin_conversation(first) == second
-  expect table.last_heard_in_full(first) is none
-}
-
 test "being due comes before being ambiguous at every length" {
   (first, second) = (call("K1ABC"), call("G4AHA"))
   var table = Table(3, [10], repeat_interval: 600)
@@ -183,10 +162,6 @@ test "being due comes before being ambiguous at every length" {
   expect table.recommend(first) == :in_full(:due)
   expect table.set_time(1_000_000) == 0
   expect stations(table, 136, 10) == [first, second]
-}
-
-fn table_with_limits(capacity: Capacity = 3) -> Table {
-  Table(capacity, usual_lengths, lifetime: 1800, repeat_interval: 600)
 }
 
 test "a station that has gone quiet is forgotten, and makes no hash ambiguous" {
@@ -464,9 +439,9 @@ test "without a repeat interval, a dropped station that comes back in a conversa
   (friend, other) = (call("K1ABC"), call("W9XYZ"))
   var table = Table(1, usual_lengths)
   _ = table.hear(friend)
-  expect table.hear(other) == friend
+  expect table.hear(other) == friend and table.last_heard_in_full(friend) is none
   expect table.begin_conversation(friend) == other
-  expect table.recommend(friend) == :in_full(:due)
+  expect table.last_heard_in_full(friend) is none and table.recommend(friend) == :in_full(:due)
   expect table.recommend(other) == :in_full(:not_remembered)
 }
 

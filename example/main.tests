@@ -1,6 +1,6 @@
 // Users copy README.md's example, so it's tested like the rest of the package.
 import system { FakeLog, FakeStdout }
-import /tests/helpers { stations }
+import /tests/helpers { call, stations }
 
 const readme: [u8] = embed "../README.md"
 const source: [u8] = embed "main.stet"
@@ -13,8 +13,6 @@ test "README.md shows this program, and what it prints" {
   expect readme.contains(concat(["```stet\n", as_imported_by_a_user, "```\n"]))
   expect readme.contains(concat(["```text\n", Console.out, "```\n"]))
 }
-
-fn call(text: Str) -> CallSign { CallSign.parse(text) }
 
 // What the example has printed since this was last called, without the times.
 fn take_printed() -> List<Text> {

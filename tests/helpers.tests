@@ -1,3 +1,19 @@
+import callsigns { Capacity, HashLength, Recommendation }
+
+pub const usual_lengths: List<HashLength> = [10, 12, 22]
+
+// The tests mostly use these call signs, with these hashes at 10 and 12 bits:
+// K1ABC is 136 and 544, G4AHA is 136 and 547, and W9XYZ is 938 and 3753.
+pub fn call(text: Str) -> CallSign { CallSign.parse(text) }
+
+pub fn as_hash(value: u64, length: HashLength) -> Recommendation {
+  :hash(ShortHash { length, value })
+}
+
+pub fn table_with_limits(capacity: Capacity = 3) -> Table {
+  Table(capacity, usual_lengths, lifetime: 1800, repeat_interval: 600)
+}
+
 // Finds call signs whose hashes start with the given bits, so that a test can make them collide.
 pub fn calls_starting_with(length: Int, value: u64, count: Int) -> List<CallSign> {
   var calls = List<CallSign>(), hash = value << (64 - length)
