@@ -1,34 +1,7 @@
+// The table's tests that have no file of their own in tests/.
 import sim
 import tasks
-import ./tests/helpers {
-  as_hash, call, calls_starting_with, stations, table_with_limits, usual_lengths,
-}
-import ./tests/model { hash_value }
-
-test "the station that has gone unheard for longest makes room" {
-  var table = Table(2, usual_lengths)
-  for text in ["K1ABC", "W9XYZ", "k1abc"] { expect table.hear(call(text)) is none }
-  expect table.size() == 2 and table.capacity() == 2
-
-  expect table.hear(call("G4ABC")) == call("W9XYZ")
-  expect table.remembers(call("K1ABC")) and table.remembers(call("G4ABC"))
-  expect not table.remembers(call("W9XYZ"))
-}
-
-test "a hash gives one station, the competing ones, or none" {
-  // These two have the same first 10 bits, and differ in the next two.
-  (first, second) = (call("K1ABC"), call("G4AHA"))
-  var table = Table(10, usual_lengths)
-  expect stations(table, 136, 10).is_empty()
-
-  _ = table.hear(first)
-  expect stations(table, 136, 10) == [first]
-
-  _ = table.hear(second)
-  expect stations(table, 136, 10) == [first, second]
-  expect stations(table, 547, 12) == [second]
-  expect stations(table, 938, 10).is_empty()
-}
+import ./tests/helpers { as_hash, call, stations, table_with_limits, usual_lengths }
 
 test "a table that has just been made knows nobody" {
   table = Table(3_000_000, usual_lengths)
@@ -36,92 +9,6 @@ test "a table that has just been made knows nobody" {
   for value in [u64(0), 136, 1023] { expect stations(table, value, 10).is_empty() }
   for value in [u64(0), 1] { expect stations(table, value, 1).is_empty() }
   expect table.recommend(call("K1ABC")) == :in_full(:not_remembered)
-}
-
-test "a station that was dropped makes no hash ambiguous" {
-  (first, second) = (call("K1ABC"), call("G4AHA"))
-  var table = Table(2, usual_lengths)
-  for station in [first, second] { _ = table.hear(station) }
-  expect stations(table, 136, 10) == [first, second]
-  expect stations(table, 544, 12) == [first]
-
-  expect table.hear(call("W9XYZ")) == first
-  expect stations(table, 136, 10) == [second]
-  expect table.recommend(second) == as_hash(136, 10)
-  expect table.recommend(first) == :in_full(:not_remembered)
-}
-
-test "every candidate is given, even if that's the whole table" {
-  value = each(u64(0), 500, 1023)
-  calls = calls_starting_with(10, value, 300)
-  var table = Table(300, usual_lengths)
-  for station in reverse calls { _ = table.hear(station) }
-  expect stations(table, value, 10) == calls
-}
-
-test "the recommended hash grows as rivals are heard, and shrinks when they're dropped" {
-  mine = call("K1ABC")
-  var table = Table(3, [22, 10, 12, 10])
-  expect table.recommend(mine) == :in_full(:not_remembered)
-
-  // The rivals share 10 and 12 bits with K1ABC, and the last two push them out.
-  for (text, length) in [("K1ABC", 10), ("G4AHA", 12), ("G4EZN", 22), ("W9XYZ", 22), ("ZS6A", 10)] {
-    _ = table.hear(mine)
-    _ = table.hear(call(text))
-    expect table.recommend(mine) == :hash(ShortHash.of(mine, length))
-  }
-}
-
-test "a call sign goes in full if no allowed length tells it from another" {
-  twins = calls_starting_with(54, 0, 3)[1..]
-  expect hash_value(twins[0], 63) == hash_value(twins[1], 63)
-
-  var short = Table(2, [10, 63]), long = Table(2, [10, 64])
-  for twin in twins { _ = (short.hear(twin), long.hear(twin)) }
-  for twin in twins {
-    expect short.recommend(twin) == :in_full(:ambiguous_at_every_length)
-    expect long.recommend(twin) == :hash(ShortHash.of(twin, 64))
-  }
-}
-
-test "a rival is noticed across a long run of vacant slots" {
-  calls = calls_starting_with(2, 0, 1) + calls_starting_with(2, 1, 1)
-  var table = Table(1000, [1, 2])
-  for station in calls { _ = table.hear(station) }
-  for station in calls {
-    expect table.recommend(station) == :hash(ShortHash.of(station, 2))
-  }
-
-  expect stations(table, 0, 1) == calls
-}
-
-test "a station is kept until its last conversation ends" {
-  friend = call("K1ABC")
-  var table = Table(2, usual_lengths)
-  for _ in 0..2 { _ = table.begin_conversation(friend) }
-  table.end_conversation(friend)
-  for n in 0..100 { expect table.hear(call("W{n}XYZ")) != friend }
-
-  // It now counts as just heard, so the other station goes first.
-  table.end_conversation(friend)
-  expect table.hear(call("G4ABC")) == call("W99XYZ")
-  expect table.hear(call("ZS6A")) == friend
-}
-
-test "a newcomer is refused if every station is in a conversation" {
-  var table = Table(1, usual_lengths)
-  _ = table.begin_conversation(call("K1ABC"))
-  expect table.hear(call("W9XYZ")) fails Full {}
-  expect table.begin_conversation(call("W9XYZ")) fails Full {}
-  expect table.hear(call("K1ABC")) is none
-  expect table.conversations(call("K1ABC")) == 1 and not table.remembers(call("W9XYZ"))
-}
-
-test "a conversation that never began can't be ended" {
-  station = call(each("K1ABC", "W9XYZ"))
-  var table = Table(2, usual_lengths)
-  _ = table.hear(call("K1ABC"))
-  expect table.end_conversation(station) fails NotInConversation(e) and e.call == station
 }
 
 test "a refusal says what's wrong" {
@@ -152,18 +39,6 @@ test "without limits, time only says when a call sign was last heard in full" {
   expect table.last_heard_in_full(other) == 0 and table.last_heard_in_full(friend) is none
 }
 
-test "being due comes before being ambiguous at every length" {
-  (first, second) = (call("K1ABC"), call("G4AHA"))
-  var table = Table(3, [10], repeat_interval: 600)
-  _ = (table.hear(first), table.hear(second))
-  expect table.set_time(599) == 0
-  expect table.recommend(first) == :in_full(:ambiguous_at_every_length)
-  expect table.set_time(600) == 0
-  expect table.recommend(first) == :in_full(:due)
-  expect table.set_time(1_000_000) == 0
-  expect stations(table, 136, 10) == [first, second]
-}
-
 test "a station that has gone quiet is forgotten, and makes no hash ambiguous" {
   (first, second) = (call("K1ABC"), call("G4AHA"))
   var table = table_with_limits()
@@ -189,53 +64,6 @@ test "hearing another station's call sign in full restarts its repeat interval" 
   _ = table.hear(other)
   expect table.set_time(1099) == 0 and table.recommend(other) == as_hash(938, 10)
   expect table.set_time(1100) == 0 and table.recommend(other) == :in_full(:due)
-}
-
-test "a station in a conversation outlasts its lifetime, and is a rival even when it's due" {
-  (friend, other) = (call("K1ABC"), call("G4AHA"))
-  var table = table_with_limits()
-  _ = table.begin_conversation(friend)
-  expect table.recommend(friend) == :in_full(:due) and table.last_heard_in_full(friend) is none
-
-  _ = table.hear(friend)
-  expect table.set_time(599) == 0 and table.recommend(friend) == as_hash(136, 10)
-  expect table.set_time(600) == 0 and table.recommend(friend) == :in_full(:due)
-  expect table.set_time(100_000) == 0 and stations(table, 136, 10) == [friend]
-
-  _ = table.hear(other)
-  expect table.recommend(other) == as_hash(547, 12)
-  _ = table.hear(friend)
-  expect table.recommend(friend) == as_hash(544, 12) and table.last_heard_in_full(friend) == 100_000
-}
-
-test "ending the last conversation starts the lifetime afresh, but not the repeat interval" {
-  friend = call("W9XYZ")
-  var table = table_with_limits()
-  _ = table.hear(friend)
-  expect table.set_time(700) == 0
-  for _ in 0..2 { _ = table.begin_conversation(friend) }
-  expect table.recommend(friend) == :in_full(:due)
-
-  for time in [3000, 5000] {
-    expect table.set_time(time) == 0
-    table.end_conversation(friend)
-  }
-
-  expect table.recommend(friend) == :in_full(:due) and table.last_heard_in_full(friend) == 0
-  expect table.set_time(6799) == 0 and stations(table, 938, 10) == [friend]
-  expect table.set_time(6800) == 1 and stations(table, 938, 10).is_empty()
-}
-
-test "stations heard in the same second are dropped in order, and a forgotten one leaves room" {
-  friend = call("ZS6A")
-  var table = table_with_limits(2)
-  expect table.set_time(50) == 0
-  for text in ["W9XYZ", "K1ABC", "W9XYZ"] { _ = table.hear(call(text)) }
-  expect table.begin_conversation(friend) == call("K1ABC")
-  expect table.last_heard_in_full(friend) is none and table.recommend(friend) == :in_full(:due)
-
-  expect table.set_time(1850) == 1 and not table.remembers(call("W9XYZ"))
-  expect table.hear(call("G4AHA")) is none and table.size() == 2
 }
 
 test "the time can go to the last second, and never back" {
@@ -411,18 +239,6 @@ test "without a repeat interval, a station that only began a conversation is due
   expect table.recommend(friend) == as_hash(544, 12)
 }
 
-test "without a repeat interval, the reasons for going in full keep their order" {
-  (friend, other) = (call("K1ABC"), call("G4AHA"))
-  var table = Table(3, [10])
-  _ = (table.hear(other), table.begin_conversation(friend))
-  expect table.recommend(friend) == :in_full(:due)
-  expect table.recommend(other) == :in_full(:ambiguous_at_every_length)
-  expect table.recommend(call("W9XYZ")) == :in_full(:not_remembered)
-
-  _ = table.hear(friend)
-  expect table.recommend(friend) == :in_full(:ambiguous_at_every_length)
-}
-
 test "without a repeat interval, a forgotten station that comes back in a conversation is due" {
   friend = call("K1ABC")
   var table = Table(3, usual_lengths, lifetime: 1800)
@@ -445,45 +261,6 @@ test "without a repeat interval, a dropped station that comes back in a conversa
   expect table.recommend(other) == :in_full(:not_remembered)
 }
 
-test "a station that was refused is nobody's rival, and comes in later as a newcomer" {
-  (friend, refused) = (call("K1ABC"), call("G4AHA"))
-  var table = table_with_limits(1)
-  _ = (table.hear(friend), table.begin_conversation(friend))
-  expect table.set_time(100) == 0
-  expect table.hear(refused) fails Full {}
-  expect stations(table, 136, 10) == [friend] and table.recommend(friend) == as_hash(136, 10)
-  expect table.recommend(refused) == :in_full(:not_remembered)
-
-  table.end_conversation(friend)
-  expect table.begin_conversation(refused) == friend
-  expect table.last_heard_in_full(refused) is none and table.recommend(refused) == :in_full(:due)
-}
-
-test "asking about a station doesn't count as hearing it" {
-  (first, second) = (call("K1ABC"), call("W9XYZ"))
-  var table = table_with_limits(2)
-  _ = (table.hear(first), table.hear(second))
-  expect table.set_time(500) == 0
-  expect stations(table, 136, 10) == [first] and table.recommend(first) == as_hash(136, 10)
-  expect table.last_heard_in_full(first) == 0
-  expect table.hear(call("ZS6A")) == first
-
-  expect table.set_time(1799) == 0 and stations(table, 938, 10) == [second]
-  expect table.set_time(1800) == 1 and stations(table, 938, 10).is_empty()
-}
-
-test "failing to end a conversation doesn't count as hearing the station" {
-  (first, second, third) = (call("K1ABC"), call("W9XYZ"), call("ZS6A"))
-  var table = table_with_limits(2)
-  _ = (table.hear(first), table.hear(second))
-  expect table.set_time(1000) == 0
-  expect table.end_conversation(first) fails NotInConversation { .. }
-  expect table.hear(third) == first
-
-  expect table.end_conversation(second) fails NotInConversation { .. }
-  expect table.set_time(1800) == 1 and not table.remembers(second) and table.remembers(third)
-}
-
 test "the lifetime can be shorter than the repeat interval" {
   (other, friend) = (call("K1ABC"), call("W9XYZ"))
   var table = Table(3, usual_lengths, lifetime: 100, repeat_interval: 600)
@@ -501,15 +278,6 @@ test "the shortest limits run out after one second" {
   expect table.set_time(0) == 0 and table.recommend(other) == as_hash(136, 10)
   expect table.set_time(1) == 1 and table.recommend(other) == :in_full(:not_remembered)
   expect table.recommend(friend) == :in_full(:due)
-}
-
-test "a hash resolves at a length that the table doesn't allow for sending" {
-  (first, second) = (call("K1ABC"), call("G4AHA"))
-  var table = Table(3, [22])
-  _ = (table.hear(first), table.hear(second))
-  expect stations(table, 136, 10) == [first, second]
-  expect stations(table, 272, 11) == [first] and stations(table, 273, 11) == [second]
-  expect table.recommend(first) == as_hash(557_058, 22)
 }
 
 test "stations that stay through a change of band still take up room, and are still rivals" {
